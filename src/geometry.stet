@@ -1,0 +1,84 @@
+// Shapes on the ground, and the distances between them, in feet. East is +x and north is +y, and an
+// angle is in radians counterclockwise from east.
+import vectors { Vec2, vec2 }
+
+pub type Vector = Vec2<F64>
+
+pub fn direction(angle: F64) -> Vector { vec2(angle.cos(), angle.sin()) }
+
+// A rectangle at any angle, with all the ground that's within `radius` of it. The rectangle may
+// have no width or no length, so a line and a circle are shapes too.
+pub data Shape {
+  center: Vector,
+  // A unit vector along the length.
+  axis: Vector,
+  half_length: F64,
+  half_width: F64,
+  radius: F64 = 0.0,
+}
+
+// The rectangle whose center line runs between these points.
+pub fn rectangle(from: Vector, to: Vector, width: F64) -> Shape {
+  Shape {
+    center: from.mix(to, 0.5),
+    axis: (to - from).normalize() else vec2(1.0, 0.0),
+    half_length: (to - from).length() / 2.0,
+    half_width: width / 2.0,
+  }
+}
+
+// Like `rectangle`, with a half circle added at each end.
+pub fn capsule(from: Vector, to: Vector, width: F64) -> Shape {
+  Shape { ..rectangle(from, to, 0.0), radius: width / 2.0 }
+}
+
+// The corners of the rectangle, in order around it.
+pub fn Shape.corners(self) -> [Vector; 4] {
+  along = @axis * @half_length
+  across = @axis.perpendicular() * @half_width
+  [
+    @center + along + across,
+    @center - along + across,
+    @center - along - across,
+    @center + along - across,
+  ]
+}
+
+// The distance to a point, which is 0 inside the shape.
+pub fn Shape.distance_to(self, point: Vector) -> F64 {
+  max(@rectangle_distance(point) - @radius, 0.0)
+}
+
+// The distance between two shapes, which is 0 if they meet.
+pub fn Shape.gap(self, other: Shape) -> F64 {
+  if not @separates(other) and not other.separates(self) { return 0.0 }
+
+  // Between two rectangles that are apart, a shortest line begins at a corner.
+  var nearest = F64.infinity()
+  for corner in other.corners() { nearest = min(nearest, @rectangle_distance(corner)) }
+  for corner in @corners() { nearest = min(nearest, other.rectangle_distance(corner)) }
+  max(nearest - @radius - other.radius, 0.0)
+}
+
+// How far the other shape's rectangle reaches out of this shape, which is 0 if it's all inside.
+pub fn Shape.overreach(self, other: Shape) -> F64 {
+  var farthest = 0.0
+  for corner in other.corners() { farthest = max(farthest, @distance_to(corner)) }
+  farthest
+}
+
+fn Shape.rectangle_distance(self, point: Vector) -> F64 {
+  offset = point - @center
+  along = max(@axis.dot(offset).abs() - @half_length, 0.0)
+  across = max(@axis.cross(offset).abs() - @half_width, 0.0)
+  vec2(along, across).length()
+}
+
+// Whether the other rectangle is wholly beyond one of this one's sides.
+fn Shape.separates(self, other: Shape) -> Bool {
+  offset = other.center - @center
+  cos = @axis.dot(other.axis).abs()
+  sin = @axis.cross(other.axis).abs()
+  @axis.dot(offset).abs() > @half_length + other.half_length * cos + other.half_width * sin
+    or @axis.cross(offset).abs() > @half_width + other.half_length * sin + other.half_width * cos
+}
