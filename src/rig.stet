@@ -32,6 +32,15 @@ pub data Rig {
 // How far the home's axles are behind the hitch.
 pub fn Rig.towed_length(self) -> F64 { F64(@tongue + @home_length - @overhang) }
 
+// From the hitch to the front bumper.
+pub fn Rig.truck_length(self) -> F64 { F64(@tail + @wheelbase + @nose) }
+
+// How many radians the truck turns to the left for each foot forward, with its wheels at this
+// angle.
+pub fn Rig.curvature(self, steering: Tenths) -> F64 {
+  F64(steering).to_radians().tan() / F64(@wheelbase)
+}
+
 pub table Setting | label: Str      | unit: Str | meaning: Str {
   home_length     | "Home length"   | " ft"     | "From wall to wall, without the tongue."
   home_width      | "Home width"    | " ft"     | "At its widest, with the eaves."
