@@ -10,6 +10,10 @@ const steps_per_tenth = 10
 
 pub data Snapshot { move: Size, truck: Shape, tongue: Shape, home: Shape, hitch_degrees: F64 }
 
+pub fn Snapshot.gap(self, shape: Shape) -> F64 {
+  min(@home.gap(shape), min(@truck.gap(shape), @tongue.gap(shape)))
+}
+
 // Returns the rig at the start, and after every tenth of a foot.
 pub fn drive(rig: Rig, start: Start, moves: [Move]) -> List<Snapshot> {
   towed = F64(rig.tongue + rig.home_length - rig.overhang)
