@@ -3,6 +3,7 @@
 import ./geometry { Shape, Vector, direction }
 import ./path { Move, Start }
 import ./rig { Rig }
+import ./units { Tenths }
 
 // The tongue's A-frame is taken as a rectangle of this width.
 const tongue_width = 6.0
@@ -25,6 +26,9 @@ pub data Pose {
   // The truck's heading minus the home's. It doesn't wrap around, so it shows any jackknife.
   hitch_angle: F64,
 }
+
+// How far the hitch is bent, to either side.
+pub fn Pose.hitch_degrees(self) -> F64 { @hitch_angle.abs().to_degrees() }
 
 // The ground that the rig covers at one instant.
 pub type Footprint { rig: Rig, hitch: Vector, truck_axis: Vector, home_axis: Vector }
@@ -129,6 +133,11 @@ pub fn Leg.pose(self, rolled: F64) -> Pose {
 pub fn Leg.end(self) -> Pose { @pose(@distance) }
 
 pub fn Leg.footprint(self, rolled: F64) -> Footprint { Footprint(@rig, @pose(rolled)) }
+
+// On one arc the hitch angle only ever changes in one direction, so it's greatest at an end.
+pub fn Leg.keeps_hitch_within(self, limit: Tenths) -> Bool {
+  @pose(0.0).hitch_degrees() <= F64(limit) and @end().hitch_degrees() <= F64(limit)
+}
 
 // The most that any point of the rig moves for each foot that the truck's rear axle rolls.
 pub fn Leg.top_speed(self) -> F64 {

@@ -1,0 +1,184 @@
+// Decides whether a plan passes, and what has to come down.
+import ./clearance {
+  Approach, Gap, gap_at, is_gradual, keeps_away, last_tick, nearest_approach, round_down,
+}
+import ./geometry { Shape }
+import ./park { Obstacle }
+import ./plan { Plan }
+import ./route { Leg, follow }
+
+// Passing nearer than 3 ft is worth a warning.
+const close_call: Gap = 30
+
+// An obstacle, a leg or a move is given by its position in its own list.
+pub type Review {
+  pub readonly legs: List<Leg>,
+  // For each obstacle, the nearest that the rig comes, if that's a touch or a close call.
+  pub readonly approaches: List<Approach?>,
+  // The fixed obstacles that are touched.
+  pub readonly hits: List<Size>,
+  // The removable obstacles that are touched.
+  pub readonly take_down: List<Size>,
+  // The legs in which the hitch is past its limit.
+  pub readonly jackknifes: List<Size>,
+  // The moves that steer past the truck's lock.
+  pub readonly oversteered: List<Size>,
+  // How far the parked home sticks out of the lot, in feet.
+  pub readonly off_lot: F64,
+}
+
+pub fn Review.is_on_lot(self) -> Bool { @off_lot <= 1e-6 }
+
+pub fn Review.passes(self) -> Bool {
+  claim result == (@off_lot <= 1e-6 and @hits.size + @jackknifes.size + @oversteered.size == 0)
+
+  @hits.is_empty() and @jackknifes.is_empty() and @oversteered.is_empty() and @is_on_lot()
+}
+
+// At some tick of the path, a part of the rig is less than a tenth of a foot from the obstacle.
+spec fn touches(legs: [Leg], obstacle: Obstacle) -> Bool {
+  any leg in legs { not keeps_away(leg, obstacle.shape(), 1) }
+}
+
+spec fn moves_gradually(legs: [Leg], obstacles: [Obstacle]) -> Bool {
+  every obstacle in obstacles {
+    every leg in legs { is_gradual(leg, obstacle.shape()) }
+  }
+}
+
+spec fn has_no_repeats(list: [Size]) -> Bool {
+  every i in 0..list.size {
+    every j in 0..i { list[j] != list[i] }
+  }
+}
+
+pub fn review(plan: Plan) -> Review {
+  spec obstacles = plan.park.obstacles
+  claim identical(result.legs, follow(plan.rig, plan.start, plan.moves))
+
+  // A plan that passes touches nothing but what it lists to take down, and none of that is fixed.
+  claim if result.passes() and moves_gradually(result.legs, obstacles) {
+    every index, obstacle in obstacles {
+      if touches(result.legs, obstacle) { obstacle.is_removable and result.take_down.has(index) }
+    }
+  }
+
+  // Each removable obstacle that's touched is listed exactly once, and nothing else is listed.
+  claim every index in result.take_down {
+    index < obstacles.size
+      and obstacles[index].is_removable
+      and touches(result.legs, obstacles[index])
+  }
+
+  claim has_no_repeats(result.take_down)
+  claim if moves_gradually(result.legs, obstacles) {
+    every index, obstacle in obstacles {
+      if obstacle.is_removable and touches(result.legs, obstacle) { result.take_down.has(index) }
+    }
+  }
+
+  // A plan that passes keeps within the hitch's limit and the steering lock.
+  claim if result.passes() {
+    every leg in result.legs {
+      leg.pose(0.0).hitch_angle.abs().to_degrees() <= F64(plan.rig.hitch_limit)
+        and leg.end().hitch_angle.abs().to_degrees() <= F64(plan.rig.hitch_limit)
+    }
+  }
+
+  claim if result.passes() {
+    every move in plan.moves {
+      -plan.rig.steering_lock <= move.steering <= plan.rig.steering_lock
+    }
+  }
+
+  // Each reason that `passes` has to refuse a plan is real.
+  claim identical(result.off_lot, plan.park.lot.square_ended().overreach(parked_home(result.legs)))
+  claim every index in result.hits {
+    index < obstacles.size
+      and not obstacles[index].is_removable
+      and touches(result.legs, obstacles[index])
+  }
+
+  claim every index in result.jackknifes {
+    index < result.legs.size and not result.legs[index].keeps_hitch_within(plan.rig.hitch_limit)
+  }
+
+  claim every index in result.oversteered {
+    index < plan.moves.size and plan.moves[index].steering.abs() > plan.rig.steering_lock
+  }
+
+  legs = follow(plan.rig, plan.start, plan.moves)
+  approaches = approaches_to(legs, plan.park.obstacles)
+  Review {
+    approaches,
+    hits: touched(plan.park.obstacles, approaches, are_removable: false),
+    take_down: touched(plan.park.obstacles, approaches, are_removable: true),
+    jackknifes: positions(legs.map(leg => not leg.keeps_hitch_within(plan.rig.hitch_limit))),
+    oversteered: positions(plan.moves.map(move => move.steering.abs() > plan.rig.steering_lock)),
+    off_lot: plan.park.lot.square_ended().overreach(parked_home(legs)),
+    legs,
+  }
+}
+
+// Where the home stands at the end of the path.
+pub fn parked_home(legs: [Leg]) -> Shape {
+  last = legs.last() else panic("there's always a leg for the start")
+  last.footprint(last.distance).home()
+}
+
+fn approaches_to(legs: [Leg], obstacles: [Obstacle]) -> List<Approach?> {
+  claim result.size == obstacles.size
+  claim every index, obstacle in obstacles {
+    if is_touch(result[index]) { touches(legs, obstacle) }
+  }
+
+  claim if moves_gradually(legs, obstacles) {
+    every index, obstacle in obstacles {
+      if touches(legs, obstacle) { is_touch(result[index]) }
+    }
+  }
+
+  obstacles.map(obstacle => nearest_approach(legs, obstacle.shape(), close_call))
+}
+
+fn is_touch(approach: Approach?) -> Bool { approach is some(found) and found.gap == 0 }
+
+fn touched(obstacles: [Obstacle], approaches: [Approach?], are_removable: Bool) -> List<Size> {
+  require approaches.size == obstacles.size
+
+  claim every i in result {
+    i < obstacles.size and obstacles[i].is_removable == are_removable and is_touch(approaches[i])
+  }
+
+  claim every i, obstacle in obstacles {
+    if obstacle.is_removable == are_removable and is_touch(approaches[i]) { result.has(i) }
+  }
+
+  claim has_no_repeats(result)
+
+  positions(
+    List.filled_by(
+      obstacles.size,
+      i => obstacles[i].is_removable == are_removable and is_touch(approaches[i]),
+    )
+  )
+}
+
+// Returns the positions of the flags that are set.
+fn positions(flags: [Bool]) -> List<Size> {
+  claim every index in result { index < flags.size and flags[index] }
+  claim every index, flag in flags {
+    if flag { result.has(index) }
+  }
+
+  claim has_no_repeats(result)
+
+  var found = List<Size>()
+  for index, flag in flags {
+    invariant has_no_repeats(found) and every each in found { each < index and flags[each] }
+
+    if flag { found.push(index) }
+  }
+
+  found
+}

@@ -1,0 +1,113 @@
+import ./model
+import ./park { Kind, Park, Strip }
+import ./path { Move }
+import ./rig { Rig }
+import ./units { Coordinate, Point, Tenths }
+
+fn strip(x1: Coordinate, y1: Coordinate, x2: Coordinate, y2: Coordinate, width: Tenths) -> Strip {
+  Strip { from: Point { x: x1, y: y1 }, to: Point { x: x2, y: y2 }, width }
+}
+
+const everywhere = strip(-10_000, 0, 10_000, 0, 1000)
+
+fn fence_across(x: Coordinate, is_removable: Bool) -> Obstacle {
+  Obstacle { name: "Fence", kind: :fence, strip: strip(x, -50, x, 50, 0.1), is_removable }
+}
+
+// The rig starts at the origin facing east, on a lot so large that it can't miss.
+fn plan_of(moves: List<Move>, obstacles: List<Obstacle>) -> Plan {
+  Plan { ..Plan.blank(), park: Park { lot: everywhere, lanes: [], obstacles }, moves }
+}
+
+const ahead = Move { gear: :forward, distance: 300 }
+const back = Move { gear: :reverse, distance: 300 }
+
+test "a fixed fence fails the plan, though the rig is clear of it at both ends of the move" {
+  checked = review(plan_of([ahead], [fence_across(400, false), fence_across(100, false)]))
+  expect not checked.passes() and checked.hits == [1] and checked.take_down.is_empty()
+}
+
+test "a removable fence that's crossed three times is listed once, and so is its twin" {
+  fences = [fence_across(100, true), fence_across(400, true), fence_across(100, true)]
+  checked = review(plan_of([ahead, back, ahead], fences))
+  expect checked.passes() and checked.take_down == [0, 2]
+}
+
+test "a tree that only the rear overhang reaches fails the plan" {
+  tree = Obstacle {
+    name: "Oak",
+    kind: :tree,
+    strip: strip(-66, -9, -66, -9, 1),
+    is_removable: false,
+  }
+
+  plan = plan_of([Move { gear: :forward, distance: 35, steering: 25 }], [tree])
+  expect review(plan).hits == [0]
+
+  // With the same axles and nothing behind them, it's clear.
+  expect review(Plan { ..plan, rig: Rig { home_length: 52, overhang: 0 } }).passes()
+}
+
+test "a jackknife fails the plan, even if the rig is straight again by the end" {
+  bend = Move { gear: :reverse, distance: 30, steering: -25 }
+  checked = review(plan_of([bend, Move { ..bend, gear: :forward }, ahead], []))
+  expect not checked.passes() and checked.jackknifes == [1, 2]
+  expect review(plan_of([Move { ..bend, distance: 25 }], [])).passes()
+}
+
+test "a truck that comes full circle past the home has jackknifed" {
+  checked = review(plan_of([Move { gear: :forward, distance: 100, steering: 40 }], []))
+  expect checked.legs[1].end().hitch_angle.cos() > 0.5 and checked.jackknifes == [1]
+}
+
+test "the wheels can go to the lock, and no further" {
+  move = Move { gear: :forward, distance: 5, steering: -40 }
+  expect review(plan_of([move], [])).passes()
+  checked = review(plan_of([move, Move { ..move, steering: -40.1 }], []))
+  expect not checked.passes() and checked.oversteered == [1]
+}
+
+test "the home has to end inside the lot, though the truck needn't" {
+  var plan = plan_of([ahead], [])
+  plan.park.lot = strip(217, 0, 293, 0, 16)
+  expect review(plan).passes()
+  plan.moves[0].distance = 300.1
+  expect not review(plan).passes() and review(plan).off_lot.is_near(0.1, 1e-9)
+  expect not review(Plan.blank()).passes()
+}
+
+type Nearby = Int where -100 <= it <= 100
+
+data Thing { kind: Kind, x: Nearby, y: Nearby, run: Nearby, rise: Nearby, is_removable: Bool }
+
+fn Thing.obstacle(self) -> Obstacle {
+  line = strip(Tenths(@x), Tenths(@y), Tenths(@x + @run / 3), Tenths(@y + @rise / 3), 2)
+  Obstacle { name: "Thing", kind: @kind, strip: line, is_removable: @is_removable }
+}
+
+test "the verdict agrees with the plain model" (
+  rig: Rig,
+  any_moves: List<Move>,
+  things: List<Thing>,
+) {
+  moves = model.comparable_moves(rig, any_moves.first_items(3))
+  plan = Plan { ..plan_of(moves, things.first_items(5).map(thing => thing.obstacle())), rig }
+  checked = review(plan)
+  snapshots = model.drive(rig, plan.start, moves)
+  for index, obstacle in plan.park.obstacles {
+    listed = if obstacle.is_removable { checked.take_down } else { checked.hits }
+    shape = obstacle.shape()
+    if snapshots.any(each => each.gap(shape) < 0.04) {
+      expect listed.count(each => each == index) == 1
+      expect obstacle.is_removable or not checked.passes()
+    } else if snapshots.all(each => each.gap(shape) > 0.3) {
+      expect not listed.has(index)
+    }
+  }
+
+  if snapshots.any(each => each.hitch_degrees > F64(rig.hitch_limit) + 0.01) {
+    expect not checked.passes()
+  } else if snapshots.all(each => each.hitch_degrees < F64(rig.hitch_limit) - 0.01) {
+    expect checked.jackknifes.is_empty()
+  }
+}
