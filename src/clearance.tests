@@ -6,7 +6,7 @@ import ./rig { Rig }
 import ./route { follow }
 import ./units { Point }
 
-const origin = Start { at: Point { x: 0, y: 0 }, heading: 0 }
+const origin = Start { at: Point { x: 0, y: 0 }, heading: 90 }
 
 fn post(at: Vector) -> Shape { capsule(at, at, 0.1) }
 

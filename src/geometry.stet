@@ -6,6 +6,11 @@ pub type Vector = Vec2<F64>
 
 pub fn direction(angle: F64) -> Vector { vec2(angle.cos(), angle.sin()) }
 
+// People give a heading in degrees clockwise from north.
+pub fn from_compass(degrees: F64) -> F64 { (90.0 - degrees).to_radians() }
+
+pub fn to_compass(angle: F64) -> F64 { (90.0 - angle.to_degrees()).floor_mod(360.0) }
+
 // A rectangle at any angle, with all the ground that's within `radius` of it. The rectangle may
 // have no width or no length, so a line and a circle are shapes too.
 pub data Shape {

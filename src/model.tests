@@ -17,7 +17,7 @@ pub fn Snapshot.gap(self, shape: Shape) -> F64 {
 // Returns the rig at the start, and after every tenth of a foot.
 pub fn drive(rig: Rig, start: Start, moves: [Move]) -> List<Snapshot> {
   towed = F64(rig.tongue + rig.home_length - rig.overhang)
-  var axle = start.at.vector(), heading = F64(start.heading).to_radians()
+  var axle = start.at.vector(), heading = (90.0 - F64(start.heading)).to_radians()
   var hitch = axle - facing(heading) * F64(rig.tail)
   var wheels = hitch - facing(heading) * towed
   var snapshots: List<Snapshot> = [snapshot(rig, 0, hitch, facing(heading), facing(heading))]

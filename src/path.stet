@@ -1,7 +1,7 @@
 // The truck's path, as the user lays it: a start, and then one arc after another.
 import ./units { Point, Tenths }
 
-// In degrees counterclockwise from east.
+// A compass heading, in degrees clockwise from north.
 pub type Heading = Tenths where 0 <= it < 360
 pub type Distance = Tenths where 0.1 <= it <= 5280
 

@@ -12,7 +12,7 @@ pub fn Plan.blank() -> Plan {
   Plan {
     rig: Rig {},
     park: Park { lot, lanes: [], obstacles: [] },
-    start: Start { at: Point { x: 0, y: 0 }, heading: 0 },
+    start: Start { at: Point { x: 0, y: 0 }, heading: 90 },
     moves: [],
   }
 }

@@ -1,6 +1,6 @@
 // Traces the home as it trails the truck. No wheel slides sideways, so the truck's rear axle
 // follows each arc exactly, and the home's axles only ever roll toward or away from the hitch.
-import ./geometry { Shape, Vector, direction }
+import ./geometry { Shape, Vector, direction, from_compass }
 import ./path { Move, Start }
 import ./rig { Rig }
 import ./units { Tenths }
@@ -87,7 +87,7 @@ pub fn follow(rig: Rig, start: Start, moves: [Move]) -> List<Leg> {
 
   var pose = Pose {
     axle: start.at.vector(),
-    heading: F64(start.heading).to_radians(),
+    heading: from_compass(F64(start.heading)),
     hitch_angle: 0.0,
   }
 

@@ -3,7 +3,7 @@ import vectors { vec2 }
 import ./model
 import ./units { Point }
 
-const origin = Start { at: Point { x: 0, y: 0 }, heading: 0 }
+const origin = Start { at: Point { x: 0, y: 0 }, heading: 90 }
 
 fn end_of(rig: Rig, moves: [Move]) -> Pose { follow(rig, origin, moves)[moves.size].end() }
 
@@ -88,5 +88,14 @@ test "the hitch angle is greatest at one end of a move" (rig: Rig, moves: List<M
     for at in 0..256 {
       expect leg.pose(leg.distance * F64(at) / 256.0).hitch_angle.abs() <= greatest + 1e-9
     }
+  }
+}
+
+test "the start's heading is a compass heading" {
+  for (heading, x, y) in [(0, 0.0, 10.0), (90, 10.0, 0.0), (180, 0.0, -10.0), (270, -10.0, 0.0)] {
+    start = Start { ..origin, heading: Tenths(heading) }
+    end = follow(Rig {}, start, [Move { gear: :forward, distance: 10 }])[1].end()
+    expect (end.axle - vec2(x, y)).length() < 1e-9
+    expect geometry.to_compass(end.heading).is_near(F64(heading), 1e-9)
   }
 }
