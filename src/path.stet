@@ -11,7 +11,10 @@ pub type Steering = Tenths where -55 <= it <= 55
 // Where the middle of the truck's rear axle starts. The home is straight behind.
 pub data Start { at: Point, heading: Heading }
 
-pub type Gear = forward | reverse
+pub table Gear | label: Str {
+  forward      | "Forward"
+  reverse      | "Reverse"
+}
 
 // The rear axle rolls this far, with the front wheels held at one angle.
 pub data Move { gear: Gear, distance: Distance, steering: Steering = 0 }

@@ -1,0 +1,160 @@
+// Puts a reviewed plan into words.
+import ./clearance { Approach, Gap, in_feet, nearest_part, rolled_at, round_down }
+import ./geometry { Vector, to_compass }
+import ./park { Obstacle }
+import ./path { Move }
+import ./plan { Plan }
+import ./review { Review, parked_home }
+import ./route { Pose }
+import ./units { Point, Tenths, brief }
+
+// Whatever is within 30 ft of the parked home is a neighbor.
+const neighborhood: Gap = 300
+
+// The whole report, with no line break at its end.
+pub fn text(plan: Plan, checked: Review) -> Text {
+  rig = plan.rig
+  var lines: List<Text> = [
+    if checked.passes() { "THE PLAN PASSES" } else { "THE PLAN FAILS" },
+    "A {brief(rig.home_width)} by {brief(rig.home_length)} ft home, with a rear overhang of {brief(rig.overhang)} ft.",
+  ]
+  if not checked.passes() { lines.append(section("Problems", problems(plan, checked))) }
+  lines.append(section("Maneuver", maneuver(plan, checked)))
+  lines.append(section("Take down", take_down(plan, checked)))
+  lines.append(section("Close calls on the way", close_calls(plan, checked)))
+  lines.append(section("Final gaps to neighbors", final_gaps(plan, checked)))
+  lines.join("\n")
+}
+
+fn section(title: Str, items: [Text]) -> List<Text> {
+  var lines: List<Text> = ["", title]
+  for item in items { lines.push("  {item}") }
+  if items.is_empty() { lines.push("  None") }
+  lines
+}
+
+// Every reason that the plan fails, with the earliest move's first.
+pub fn problems(plan: Plan, checked: Review) -> List<Text> {
+  var found = List<(Size, Text)>()
+  for index in checked.oversteered {
+    lock = brief(plan.rig.steering_lock)
+    found.push((index + 1, "Move {index + 1} steers past the truck's lock of {lock}°"))
+  }
+
+  for move in checked.jackknifes {
+    leg = checked.legs[move]
+    worst = degrees_up(max(leg.pose(0.0).hitch_degrees(), leg.end().hitch_degrees()))
+    limit = brief(plan.rig.hitch_limit)
+    found.push((move, "In move {move}, the hitch is bent {worst}°, past its limit of {limit}°"))
+  }
+
+  for index in checked.hits {
+    obstacle = plan.park.obstacles[index]
+    touch = checked.approaches[index] else panic("a hit is an approach")
+    found.push((touch.move, "{obstacle.name} is hit {encounter(checked, obstacle, touch)}"))
+  }
+
+  var lines = found.sorted_by(each => each.0).map(each => each.1)
+  if not checked.is_on_lot() {
+    feet = ((checked.off_lot * 10.0 - 1e-6).ceil() / 10.0).to_fixed(1)
+    lines.push("The home ends with a corner {feet} ft outside its lot")
+  }
+
+  lines
+}
+
+fn maneuver(plan: Plan, checked: Review) -> List<Text> {
+  start = plan.start
+  var lines: List<Text> = [
+    "Positions are of the truck's rear axle, in feet east and north.",
+    "Start at {place(start.at)}, heading {brief(start.heading)}°, with the home straight behind",
+  ]
+  for index, move in plan.moves {
+    lines.push("{index + 1}. {instruction(plan, move)}")
+    lines.push("     to {stop(checked.legs[index + 1].end())}")
+  }
+
+  lines
+}
+
+fn instruction(plan: Plan, move: Move) -> Text {
+  roll = "{move.gear.label} {brief(move.distance)} ft"
+  if move.steering == 0 { return "{roll}, wheels straight" }
+  radius = 1.0 / plan.rig.curvature(move.steering).abs()
+  "{roll}, wheels {wheels(move)} (radius {radius.to_fixed(1)} ft)"
+}
+
+pub fn wheels(move: Move) -> Text {
+  if move.steering == 0 { return "straight" }
+  "{brief(move.steering.abs())}° {if move.steering > 0 { "left" } else { "right" }}"
+}
+
+fn stop(pose: Pose) -> Text {
+  "{position(pose.axle)}, heading {compass(pose.heading)}°, hitch {degrees_up(pose.hitch_degrees())}°"
+}
+
+// A line for each thing to take down. It says where, since two may have the same name.
+fn take_down(plan: Plan, checked: Review) -> List<Text> {
+  claim result.size == checked.take_down.size
+
+  checked.take_down.map(index => {
+    obstacle = plan.park.obstacles[index]
+    (from, to) = (obstacle.strip.from, obstacle.strip.to)
+    location = if from == to { "at {place(from)}" } else { "from {place(from)} to {place(to)}" }
+    touch = checked.approaches[index] else panic("a touch is an approach")
+    "{obstacle.name}, {location}, before {if touch.move == 0 { "the start" } else { "move {touch.move}" }}"
+  })
+}
+
+fn close_calls(plan: Plan, checked: Review) -> List<Text> {
+  var calls = List<(Gap, Text)>()
+  for index, obstacle in plan.park.obstacles {
+    if checked.approaches[index] is some(near) and near.gap > 0 {
+      calls.push((near.gap, "{obstacle.name}, missed {encounter(checked, obstacle, near)}"))
+    }
+  }
+
+  nearest_first(calls)
+}
+
+// The nearest home is a neighbor however far away it is.
+fn final_gaps(plan: Plan, checked: Review) -> List<Text> {
+  parked = parked_home(checked.legs)
+  gaps = plan.park.obstacles.map(obstacle => (round_down(parked.gap(obstacle.shape())), obstacle))
+  nearest_home = gaps.filter(each => each.1.kind is :home).map(each => each.0).min()
+  var neighbors = List<(Gap, Text)>()
+  for index, (gap, obstacle) in gaps {
+    if gap <= neighborhood or (obstacle.kind is :home and nearest_home == gap) {
+      remark = if checked.take_down.has(index) { " (where it stands now)" } else { "" }
+      neighbors.push((gap, "{obstacle.name}{remark}"))
+    }
+  }
+
+  nearest_first(neighbors)
+}
+
+fn nearest_first(rows: [(Gap, Text)]) -> List<Text> {
+  rows.sorted_by(row => row.0).map(((gap, what)) => "{in_feet(gap).text().pad_start(5)} ft  {what}")
+}
+
+// Such as "by the rear overhang, 12.5 ft into move 2".
+fn encounter(checked: Review, obstacle: Obstacle, approach: Approach) -> Text {
+  leg = checked.legs[approach.move]
+  rolled = rolled_at(leg, approach.tick)
+  part = nearest_part(leg.footprint(rolled), obstacle.shape())
+  if approach.move == 0 { return "by {part.label}, at the start" }
+  "by {part.label}, {rolled.to_fixed(1)} ft into move {approach.move}"
+}
+
+pub fn place(point: Point) -> Text { "({brief(point.x)}, {brief(point.y)})" }
+
+fn position(at: Vector) -> Text { "({brief(rounded(at.x))}, {brief(rounded(at.y))})" }
+
+pub fn compass(angle: F64) -> Text { brief(rounded(to_compass(angle)) % 360) }
+
+// Rounds up, so that an angle that's past a limit never reads as the limit itself.
+pub fn degrees_up(degrees: F64) -> Text { brief(rounded((degrees * 10.0).ceil() / 10.0)) }
+
+pub fn rounded(value: F64) -> Tenths {
+  Tenths.from_float(value, :half_even) else panic("it's on the map")
+}

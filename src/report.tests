@@ -1,0 +1,83 @@
+import ./review { review }
+import ./sample
+
+fn report_of(plan: Plan) -> Text { text(plan, review(plan)) }
+
+test "the sample's report has the maneuver, the fences and the gaps" {
+  expect report_of(sample.plan()) == """
+    THE PLAN PASSES
+    A 16 by 76 ft home, with a rear overhang of 24 ft.
+
+    Maneuver
+      Positions are of the truck's rear axle, in feet east and north.
+      Start at (0, -70), heading 0°, with the home straight behind
+      1. Forward 35 ft, wheels straight
+           to (0, -35), heading 0°, hitch 0°
+      2. Forward 62.8 ft, wheels 18° right (radius 40.0 ft)
+           to (40, 5), heading 89.9°, hitch 59.1°
+      3. Forward 220 ft, wheels straight
+           to (260, 5.3), heading 89.9°, hitch 1.3°
+      4. Reverse 14 ft, wheels 25° right (radius 27.9 ft)
+           to (246.5, 1.8), heading 61.2°, hitch 32.7°
+      5. Reverse 100 ft, wheels 8° left (radius 92.5 ft)
+           to (151.4, 5.4), heading 123.1°, hitch 8.8°
+      6. Reverse 35 ft, wheels 4° left (radius 185.9 ft)
+           to (124.1, 27.1), heading 133.9°, hitch 0.6°
+
+    Take down
+      Corner fence, from (16, -18) to (16, -70), before move 2
+      No. 13's front fence, from (140, 17) to (190, 17), before move 5
+
+    Close calls on the way
+        1.6 ft  Old oak, missed by the home, 40.1 ft into move 3
+
+    Final gaps to neighbors
+       12.8 ft  Back fence
+       16.0 ft  No. 11
+       23.1 ft  No. 13
+       25.2 ft  No. 13's front fence (where it stands now)
+    """
+}
+
+test "every problem is given, in the order of the moves" {
+  var plan = sample.plan()
+  plan.park.obstacles[11].is_removable = false
+  plan.park.lot.width = 15
+  plan.rig.hitch_limit = 59
+  plan.rig.steering_lock = 24
+  expect report_of(plan).starts_with("THE PLAN FAILS")
+  expect problems(plan, review(plan)) == [
+    "In move 2, the hitch is bent 59.1°, past its limit of 59°",
+    "In move 3, the hitch is bent 59.1°, past its limit of 59°",
+    "Move 4 steers past the truck's lock of 24°",
+    "No. 13's front fence is hit by the rear overhang, 10.0 ft into move 5",
+    "The home ends with a corner 1.3 ft outside its lot",
+  ]
+}
+
+// An obstacle north of the blank plan's rig.
+fn beside(name: Str, kind: park.Kind, y: Tenths, width: Tenths) -> Obstacle {
+  strip = park.Strip { from: Point { x: -50, y }, to: Point { x: -40, y }, width }
+  Obstacle { name, kind, strip, is_removable: false }
+}
+
+test "a final gap is rounded down, and the nearest home is listed however far it is" {
+  var plan = Plan.blank()
+  plan.park.obstacles = [
+    beside("Far home", :home, 300, 14),
+    beside("Near home", :home, 200, 14),
+    beside("Far tree", :tree, 38.6, 1),
+    beside("Edge tree", :tree, 38.5, 1),
+    beside("Near tree", :tree, 13, 0.1),
+  ]
+  expect final_gaps(plan, review(plan))
+    == ["  4.9 ft  Near tree", " 30.0 ft  Edge tree", "185.0 ft  Near home"]
+}
+
+test "any plan has a report, which names a problem exactly when it fails" (plan: Plan) {
+  checked = review(plan)
+  expect text(plan, checked).contains("\n\nProblems\n  ") == not checked.passes()
+  expect problems(plan, checked).is_empty() == checked.passes()
+}
+
+expect compass(geometry.from_compass(359.99)) == "0"
