@@ -1,25 +1,86 @@
-// movein
+// movein FILE [--sample] [--report]
 //
-// Shows a screen on the terminal until the user quits.
+// Edits the plan in FILE on a full screen, saving it as it changes, and prints its report at the
+// end.
 import cli
 import io
+import json
 import screen_io { ScreenIo }
 import terminal
 import extra/term_ui as ui
 import ./app { App }
+import ./document { Document }
+import ./plan { Plan }
+import ./plan_file { PlanFile }
+import ./report
+import ./sample
 import ./view
 
-// Plans how to tow a mobile home to its lot.
-data Options is cli.Cli {}
+// Plans how to tow a mobile home to its lot. FILE holds the plan, and is created if it's missing.
+data Options {
+  file: cli.File,
+  sample: Bool,  // begin a new FILE with a sample park
+  report: Bool,  // just print the report, and exit with 1 if the plan fails
+} where not (sample and report), "--sample and --report don't go together"
+
+Options is cli.Cli { file as "FILE" }
 
 // How long the program has to finish after a signal such as SIGTERM.
 const time_to_stop = 5s
+const save_interval = 500ms
+
+type Failure { message: LogLine }
+
+type State { app: App, file: PlanFile }
+
+fn main() -> u8 {
+  options = cli.read<Options>("movein") catch e { return cli.report(e) }
+  run(options) catch failure { io.report(2, "movein: {failure.message}") }
+}
+
+fn run(options: Options) -> u8 {
+  path = options.file.path()
+  file = plan_file.open(path) catch e {
+    match e {
+      io.Error(reason) => fail Failure { message: "can't read the plan: {reason}" }
+      json.Error(reason) => fail Failure { message: "that file doesn't hold a plan: {reason}" }
+    }
+  }
+
+  if options.report {
+    document = Document(file.saved else fail Failure { message: "there's no such file" })
+    Console.print(report.text(document.plan.value, document.checked.value))
+    return if document.checked.passes() { 0 } else { 1 }
+  }
+
+  if options.sample and file.saved is not none {
+    fail Failure { message: "that file already holds a plan, so leave out --sample" }
+  }
+
+  plan = file.saved else if options.sample { sample.plan() } else { Plan.blank() }
+  var state = State { app: App(plan), file }
+  ending = run_on_screen(path, edit state) catch e {
+    fail Failure { message: "can't use the terminal: {e}" }
+  }
+
+  document = state.app.document
+  state.file.save(path, document.plan.value) catch e {
+    Console.print(json.encode(document.plan.value))
+    fail Failure { message: "can't save the plan, so it's printed above: {e}" }
+  }
+
+  if ending is :interrupted { return 130 }  // as a shell reports Ctrl-C
+  Console.print(report.text(document.plan.value, document.checked.value))
+  0
+}
 
 // Takes over the terminal, runs the view until it ends, and then puts the terminal back.
-fn run_on_screen(edit app: App) -> ui.Ending {
+fn run_on_screen(path: Path, edit state: State) -> ui.Ending {
   (ending, received) = terminal.full_screen(time_to_stop, screen => with ScreenIo = screen.io() {
-    ui.run(edit app, (edit draft, edit provider) => with ui.View = edit provider {
-      view.show(edit draft)
+    options = ui.Options { uses_mouse: false, uses_alt: false }
+    ui.run(edit state, options, (edit draft, edit provider) => with ui.View = edit provider {
+      view.show(edit draft.app)
+      autosave(path, edit draft)
     })
   })
 
@@ -28,16 +89,11 @@ fn run_on_screen(edit app: App) -> ui.Ending {
   ending
 }
 
-fn main() -> u8 {
-  _ = cli.read<Options>("movein") catch e { return cli.report(e) }
-  var app = App {}
-  ending = run_on_screen(edit app) catch e {
-    return io.report(1, "movein: can't use the terminal: {e}")
-  }
-
-  // Save the user's work however it ended, but act on what they chose only after a quit.
-  match ending {
-    :quit => 0
-    :interrupted => 130  // as a shell reports Ctrl-C
+// A save that fails is tried again, and the screen says so until one works.
+fn autosave(path: Path, edit state: State) {
+  plan = state.app.document.plan
+  if not state.file.holds(plan.value) and ui.every("save", save_interval) {
+    state.app.save_problem.clear()
+    state.file.save(path, plan.value) catch e { state.app.save_problem = "NOT SAVED: {e}" }
   }
 }

@@ -1,37 +1,118 @@
-// These tests run the real main on a fake terminal. Time is simulated, so waiting takes no time.
-import sockets { FakeSignals }
-import system { FakeEnv, FakeLog, FakeStdin, FakeStdout }
-import unix { FakeTerminal }
+// These tests run the real main on a simulated machine, where waiting takes no time.
+import tasks
+import unix
+import extra/tui
+import server/scenarios {
+  CommandResult, HostProcess, becomes_true, main_host, read_file, run_command, start_command,
+  write_file,
+}
+import ./rig
+import ./review { review }
 
-with Env = FakeEnv.new(),
-  Log = FakeLog.new(),
-  Signals = FakeSignals.new(),
-  Stdin = FakeStdin { input: [], stays_open: true },
-  Stdout, Console = FakeStdout.new(),
-  Terminal = FakeTerminal.new()
+const right = "\x1b[C"
 
-test "q quits, and the terminal is put back" {
-  // If the q were lost, the program would rightly keep running.
-  run_as_written()
-  Stdin.after(2s, "q")
-  expect main() == 0 and Terminal.mode is :normal
-  expect Stdout.out.contains("Home length")
+// The keys that lengthen the home by 5 ft.
+const lengthen = right
+
+fn screen(app: HostProcess) -> Text {
+  var pane = tui.Pane.new(80, 24, 0)
+  _ = pane.push(app.terminal_output().bytes)
+  pane.frame(0).text()
 }
 
-test "Ctrl-C isn't a success" {
-  run_as_written()
-  Stdin.after(1s, "\x03")
-  expect main() == 130
+// Types the keys, and waits for the screen to show the text.
+fn press(app: HostProcess, keys: Str, expected: Str) {
+  app.type_text(keys)
+  expect becomes_true(2s, () => screen(app).contains(expected))
 }
 
-test "the terminal is put back after SIGTERM" {
-  run_as_written()  // If the signal were lost, the program would rightly keep running.
-  Signals.after(1s, :term)
-  _ = main()
-  expect Terminal.mode is :normal and Signals.exit_signal == :term
+fn start(arguments: Str) -> HostProcess {
+  app = start_command(arguments, has_terminal: true)
+  press(app, "", "quit")
+  app
 }
 
-test "it says so if there's no terminal" {
-  Terminal.attached = false
-  expect main() == 1 and Log.lines.any(line => line.contains("can't use the terminal"))
+fn saved_plan() -> Plan {
+  json.decode<Plan>(read_file("park.json") else panic("nothing was saved"))
+}
+
+test "--report prints the report, and its exit code is the verdict" with scenarios {
+  scenarios.run(main, autostart: false, () => {
+    write_file("good.json", json.encode(sample.plan()))
+    write_file("bad.json", json.encode(Plan.blank()))
+    expected = report.text(sample.plan(), review(sample.plan()))
+    expect run_command("good.json --report") == CommandResult { stdout: "{expected}\n" }
+    failed = run_command("bad.json --report")
+    expect failed.exit_code == 1 and failed.stdout.starts_with("THE PLAN FAILS")
+    expect run_command("missing.json --report")
+      == CommandResult { exit_code: 2, stderr: "movein: there's no such file\n" }
+  })
+}
+
+test "quitting saves the plan and prints its report" with scenarios {
+  scenarios.run(main, autostart: false, () => {
+    app = start("park.json --sample")
+    app.type_text("{lengthen}q")
+    expect app.wait_for_exit(2s) == 0 and app.terminal_output().contains("A 16 by 81 ft home")
+    expect saved_plan() == Plan { ..sample.plan(), rig: rig.Rig { home_length: 81 } }
+  })
+}
+
+test "Ctrl-C, SIGTERM and a hangup save the last change" with scenarios {
+  ending = each(none, some(unix.SignalKind.term), some(unix.SignalKind.hup))
+  scenarios.run(main, autostart: false, () => {
+    app = start("park.json")
+    press(app, lengthen, "81 ft")
+    if ending is some(signal) { app.signal(signal) } else { app.type_text("\x03") }
+    code = app.wait_for_exit(10s)
+    expect code == match ending {
+      none => 130
+      some(:term) => 143
+      else => 129
+    }
+
+    expect saved_plan().rig.home_length == 81
+  })
+}
+
+test "a change survives a kill a second later" with scenarios {
+  scenarios.run(main, autostart: false, () => {
+    app = start("park.json")
+    press(app, lengthen, "81 ft")
+    _ = tasks.sleep(1s)
+    app.signal(:kill)
+    press(start("park.json"), lengthen, "86 ft")
+  })
+}
+
+test "a file that holds something else is left alone" with scenarios {
+  (contents, arguments) =
+    each(("shopping list", ""), ("", ""), (json.encode(Plan.blank()), "--sample"))
+  scenarios.run(main, autostart: false, () => {
+    write_file("park.json", contents)
+    expect run_command("park.json {arguments}", has_terminal: true).exit_code == 2
+    expect read_file("park.json") == contents
+  })
+}
+
+test "of two copies on one file, the later says that it can't save, and prints its plan"
+    with scenarios {
+  scenarios.run(main, autostart: false, () => {
+    write_file("park.json", json.encode(Plan.blank()))
+    (first, second) = (start("park.json"), start("park.json"))
+    first.type_text("{lengthen}q")
+    expect first.wait_for_exit(2s) == 0
+    press(second, lengthen.repeat(2), "NOT SAVED: something else has changed the file")
+    second.type_text("q")
+    expect second.wait_for_exit(2s) == 2 and second.terminal_output().contains(`"home_length":86.0`)
+    expect saved_plan().rig.home_length == 81
+  })
+}
+
+test "it says so if there's no terminal" with scenarios {
+  scenarios.run(main, autostart: false, () => {
+    result = run_command("park.json")
+    expect result.exit_code == 2 and result.stderr.contains("can't use the terminal")
+    expect read_file("park.json") is none
+  })
 }

@@ -1,10 +1,12 @@
 // All that the user has entered, which is what a file holds.
+import json { Json }
 import ./park { Park, Strip }
 import ./path { Move, Start }
 import ./rig { Rig }
 import ./units { Point }
 
 pub data Plan { rig: Rig, park: Park, start: Start, moves: List<Move> }
+pub Plan is Json { is_saved = true }
 
 // An empty park, with the rig facing a lot that's ready to be moved.
 pub fn Plan.blank() -> Plan {

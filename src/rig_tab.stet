@@ -14,7 +14,7 @@ pub fn show(edit app: App) {
   row = ui.list("settings", Setting.all.size, Int(app.setting), index => ui.row(() => {
     setting = Setting.all[index]
     ui.label(setting.label, width: :fill)
-    ui.label("{brief(app.rig.get(setting))}{setting.unit}")
+    ui.label("{brief(app.plan().rig.get(setting))}{setting.unit}")
   }))
 
   app.setting = Setting.all[row]

@@ -12,6 +12,10 @@ pub fn show(edit app: App) {
   })
 
   rig_tab.show(edit app)
+  if not app.save_problem.is_empty() {
+    ui.label(app.save_problem, style: Style { color: :red, bold: true })
+  }
+
   if app.notice.is_empty() {
     ui.label(rig_tab.help)
   } else {

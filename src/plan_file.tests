@@ -1,0 +1,45 @@
+import system { FakeDisk, FakeLog }
+import ./sample
+
+with Fs, Disk, FileInfo, FileControl = FakeDisk.new(), Log = FakeLog.new()
+
+test "any plan reads back as it was saved" (plan: Plan) {
+  run_as_written()
+  var file = open("park.json")
+  expect file.saved is none
+  file.save("park.json", plan)
+  expect open("park.json").saved == plan
+}
+
+test "of two copies on one file, the later one doesn't write over the other's work" {
+  var first = open("park.json"), second = open("park.json")
+  first.save("park.json", sample.plan())
+  expect second.save("park.json", Plan.blank()) fails ChangedElsewhere {}
+  expect open("park.json").saved == sample.plan()
+}
+
+test "a save is refused on a full disk, and works once there's room" {
+  var file = open("park.json")
+  file.save("park.json", Plan.blank())
+  Fs.free_bytes = 0
+  expect file.save("park.json", sample.plan()) fails io.Error { reason: :full, .. }
+  expect open("park.json").saved == Plan.blank()
+  Fs.free_bytes = 1 << 20
+  file.save("park.json", sample.plan())
+  expect open("park.json").saved == sample.plan()
+}
+
+test "a file that's misspelled, out of range or unsafe to print is refused" {
+  good = json.encode(sample.plan())
+  (from, to) = each(
+    (`"is_removable"`, `"removable"`),
+    (`"home_length"`, `"home_lenght"`),
+    (`"home_length":76.0`, `"home_length":40.0`),
+    (`"distance":35.0`, `"distance":-35.0`),
+    (`"x":0.0`, `"x":1e300`),
+    ("Old oak", `Old\u001b[2Joak`),
+    ("Old oak", " "),
+  )
+  Fs.files["park.json"] = good.replace(from, to).into_bytes()
+  expect open("park.json") fails json.Error { .. }
+}
