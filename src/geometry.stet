@@ -54,6 +54,37 @@ pub fn Shape.distance_to(self, point: Vector) -> F64 {
   max(@rectangle_distance(point) - @radius, 0.0)
 }
 
+// Like `distance_to`, but inside the shape it's minus the distance to the edge.
+pub fn Shape.signed_distance(self, point: Vector) -> F64 {
+  offset = point - @center
+  along = @axis.dot(offset).abs() - @half_length
+  across = @axis.cross(offset).abs() - @half_width
+  @rectangle_distance(point) + min(max(along, across), 0.0) - @radius
+}
+
+// The southwest and northeast corners of the box around the shape.
+pub fn Shape.bounds(self) -> (Vector, Vector) {
+  reach =
+    @axis.abs() * @half_length + @axis.perpendicular().abs() * @half_width + vec2(@radius, @radius)
+  (@center - reach, @center + reach)
+}
+
+// Returns where the line at this northing enters and leaves the rectangle, if it does.
+pub fn Shape.cut_at(self, y: F64) -> (F64, F64)? {
+  var west = -F64.infinity(), east = F64.infinity()
+  for (normal, half) in [(@axis, @half_length), (@axis.perpendicular(), @half_width)] {
+    offset = normal.y * (y - @center.y)
+    if normal.x == 0.0 {
+      if offset.abs() > half { return none }
+    } else {
+      (a, b) = ((-half - offset) / normal.x, (half - offset) / normal.x)
+      (west, east) = (max(west, min(a, b)), min(east, max(a, b)))
+    }
+  }
+
+  if west <= east { (@center.x + west, @center.x + east) } else { none }
+}
+
 // The distance between two shapes, which is 0 if they meet.
 pub fn Shape.gap(self, other: Shape) -> F64 {
   if not @separates(other) and not other.separates(self) { return 0.0 }
