@@ -1,6 +1,9 @@
 // The state of the interface, and what the user can do to it. Nothing here draws or uses a port.
+import ./camera { Camera }
 import ./document { Document }
+import ./map
 import ./plan { Plan }
+import ./review { Review }
 import ./rig { Setting }
 import ./units { Tenths }
 
@@ -13,6 +16,7 @@ pub table Step | amount: Tenths | next: Step {
 
 pub data App {
   document: Document,
+  camera: Camera,
   step: Step = :coarse,
   setting: Setting = :home_length,
   // Why the last key did nothing.
@@ -20,9 +24,18 @@ pub data App {
   save_problem: Text = "",
 }
 
-pub fn App.new(plan: Plan) -> App { App { document: Document(plan) } }
+pub fn App.new(plan: Plan) -> App {
+  document = Document(plan)
+  App { camera: map.overview(plan, document.checked.value), document }
+}
 
 pub fn App.plan(self) -> read Plan { @document.plan.value }
+
+pub fn App.checked(self) -> read Review { @document.checked.value }
+
+pub fn App.show_everything(edit self) { @camera = map.overview(@plan(), @checked()) }
+
+pub fn App.zoom(edit self, factor: F64) { @camera.zoom(factor, @camera.center) }
 
 pub fn App.adjust_setting(edit self, steps: Int) {
   value = @plan().rig.get(@setting) + @step.amount * steps

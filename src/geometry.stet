@@ -37,6 +37,11 @@ pub fn capsule(from: Vector, to: Vector, width: F64) -> Shape {
   Shape { ..rectangle(from, to, 0.0), radius: width / 2.0 }
 }
 
+// The shape with each side moved outward.
+pub fn Shape.grown(self, margin: F64) -> Shape {
+  Shape { ..self, half_length: @half_length + margin, half_width: @half_width + margin }
+}
+
 // The corners of the rectangle, in order around it.
 pub fn Shape.corners(self) -> [Vector; 4] {
   along = @axis * @half_length

@@ -21,15 +21,12 @@ pub table Ink  | color: Color {
   selection    | :numbered(226)
 }
 
-pub table Ground | color: Color   | swept_color: Color {
-  grass          | :numbered(233) | :numbered(58)
-  lane           | :numbered(237) | :numbered(58)
-  lot            | :numbered(22)  | :numbered(64)
-}
-
+const grass: Color = :numbered(233)
+const pavement: Color = :numbered(237)
+const swept_ground: Color = :numbered(58)
 const shading: Color = :numbered(142)
 
-data Dot { ink: Ink = :blank, ground: Ground = :grass, is_swept: Bool = false }
+data Dot { ink: Ink = :blank, is_paved: Bool = false, is_swept: Bool = false }
 
 pub type Raster {
   pub readonly width: Size,
@@ -71,18 +68,25 @@ pub fn Raster.plot(edit self, point: Vector, ink: Ink) {
   if @dot_of(point) is some((x, y)) { @mark(x, y, ink) }
 }
 
-// Draws the shape's edge, and also colors the ground inside it if one is given.
-pub fn Raster.draw(edit self, shape: Shape, ink: Ink, ground: Ground? = none) {
+// Draws the shape's edge.
+pub fn Raster.draw(edit self, shape: Shape, ink: Ink) {
   half_dot = @feet_per_dot / 2.0
-  (low, high) = shape.bounds()
-  (left, right) = @columns_between(low.x - half_dot, high.x + half_dot)
-  (top, bottom) = @rows_between(low.y - half_dot, high.y + half_dot)
+  ((left, right), (top, bottom)) = @dots_around(shape)
   for y in top..bottom {
     for x in left..right {
-      outside = shape.signed_distance(@ground_at(x, y))
-      if outside.abs() <= half_dot { @mark(x, y, ink) }
-      if ground is some(inside) and outside < -half_dot {
-        @dots[y * @width + x] = Dot { ground: inside }
+      if shape.signed_distance(@ground_at(x, y)).abs() <= half_dot { @mark(x, y, ink) }
+    }
+  }
+}
+
+// Paves what's inside the shape's edge. That erases any line there, so lanes join up.
+pub fn Raster.pave(edit self, shape: Shape) {
+  half_dot = @feet_per_dot / 2.0
+  ((left, right), (top, bottom)) = @dots_around(shape)
+  for y in top..bottom {
+    for x in left..right {
+      if shape.signed_distance(@ground_at(x, y)) < -half_dot {
+        @dots[y * @width + x] = Dot { is_paved: true }
       }
     }
   }
@@ -122,15 +126,22 @@ const dot_bits: [u32; 8] = [0x01, 0x08, 0x02, 0x10, 0x04, 0x20, 0x40, 0x80]
 const checkered: u32 = 0x01 | 0x10 | 0x04 | 0x80
 
 fn Raster.cell(self, column: Int, row: Int) -> (Char, Style) {
-  var inked: u32 = 0, swept: u32 = 0, swept_count = 0, ink = Ink.blank
+  var inked: u32 = 0, swept: u32 = 0, swept_count = 0, paved_count = 0, ink = Ink.blank
   for index, bit in dot_bits {
     dot = @dots[(row * 4 + index / 2) * @width + column * 2 + index % 2]
     if dot.ink is not :blank { (inked, ink) = (inked | bit, stronger(ink, dot.ink)) }
     if dot.is_swept { (swept, swept_count) = (swept | bit, swept_count + 1) }
+    if dot.is_paved { paved_count += 1 }
   }
 
-  ground = @dots[(row * 4 + 2) * @width + column * 2].ground
-  background = if swept_count >= 4 { ground.swept_color } else { ground.color }
+  background = if swept_count >= 4 {
+    swept_ground
+  } else if paved_count >= 4 {
+    pavement
+  } else {
+    grass
+  }
+
   if Int(ink) > Int(Ink.lane) or swept == 0 {
     return (braille(inked), Style { color: ink.color, background })
   }
@@ -172,6 +183,11 @@ fn Raster.dot_of(self, point: Vector) -> (Int, Int)? {
     try @x_of(point.x).round().to_int(0, @width - 1),
     try @y_of(point.y).round().to_int(0, @height - 1),
   )
+}
+
+fn Raster.dots_around(self, shape: Shape) -> ((Int, Int), (Int, Int)) {
+  (low, high) = shape.grown(@feet_per_dot / 2.0).bounds()
+  (@columns_between(low.x, high.x), @rows_between(low.y, high.y))
 }
 
 // These return the first dot and one past the last, clipped to the picture.

@@ -5,7 +5,7 @@ import ./app { App }
 import ./rig { Setting }
 import ./units { brief }
 
-pub const help = "↑↓ choose  ←→ adjust"
+pub const help = "↑↓ choose|←→ adjust"
 
 pub fn show(edit app: App) {
   if ui.is_pressed(:left) { app.adjust_setting(-1) }

@@ -2,8 +2,14 @@
 import extra/term_ui as ui
 import extra/tui { Style }
 import ./app { App }
+import ./keys
+import ./map { Overlay }
+import ./report
 import ./rig_tab
 import ./units { brief }
+
+const sidebar_width = 29
+const zoom_factor = 1.5
 
 pub fn show(edit app: App) {
   ui.intercept_keys(_ => {
@@ -11,18 +17,64 @@ pub fn show(edit app: App) {
     false
   })
 
-  rig_tab.show(edit app)
-  if not app.save_problem.is_empty() {
-    ui.label(app.save_problem, style: Style { color: :red, bold: true })
-  }
+  shared_keys(edit app)
+  ui.row(height: :fill, gap: 1, () => {
+    ui.canvas(
+      (edit frame) => map.draw(edit frame, app.plan(), app.checked(), app.camera, overlay(app))
+    )
+    ui.column(width: :fixed(sidebar_width), () => rig_tab.show(edit app))
+  })
 
+  verdict(app)
+  help(app)
+}
+
+fn shared_keys(edit app: App) {
+  if keys.typed('s') { app.step = app.step.next }
+  if keys.typed('+') or keys.typed('=') { app.zoom(1.0 / zoom_factor) }
+  if keys.typed('-') { app.zoom(zoom_factor) }
+  if keys.typed('z') { app.show_everything() }
+  if keys.arrow(:shift) is some((east, north)) { app.camera.scroll(east, north) }
+  if keys.typed('q') { ui.quit() }
+}
+
+fn overlay(app: App) -> Overlay {
+  move = app.plan().moves.size
+  Overlay { move, rolled: app.checked().legs[move].distance }
+}
+
+fn verdict(app: App) {
+  problems = report.problems(app.plan(), app.checked())
+  ui.row(gap: 1, () => {
+    if problems.first() is some(first) {
+      ui.label(" FAILS ", style: Style { color: :red, reverse: true, bold: true })
+      ui.label(first, width: :fill)
+      if problems.size > 1 { ui.label("+{problems.size - 1} more") }
+    } else {
+      ui.label(" PASSES ", style: Style { color: :green, reverse: true, bold: true })
+      names = app.checked().take_down.map(index => Text(app.plan().park.obstacles[index].name))
+      ui.label(
+        if names.is_empty() {
+          "Nothing has to come down"
+        } else {
+          "Take down {names.size}: {names.join(", ")}"
+        },
+        width: :fill,
+      )
+    }
+  })
+}
+
+fn help(app: App) {
   if app.notice.is_empty() {
-    ui.label(rig_tab.help)
+    keys.show_help(rig_tab.help)
   } else {
     ui.label(app.notice, style: Style { color: :yellow, bold: true })
   }
 
-  ui.label("s step {brief(app.step.amount)}  q quit")
-  if ui.is_pressed(:char('s')) { app.step = app.step.next }
-  if ui.is_pressed(:char('q')) { ui.quit() }
+  if app.save_problem.is_empty() {
+    keys.show_help("s step {brief(app.step.amount)}|+- zoom|z fit|q quit")
+  } else {
+    ui.label(app.save_problem, style: Style { color: :red, bold: true })
+  }
 }
