@@ -1,11 +1,20 @@
 // The state of the interface, and what the user can do to it. Nothing here draws or uses a port.
+part app_path
+
 import ./camera { Camera }
 import ./document { Document }
+import ./geometry { Vector }
 import ./map
+import ./path { Gear, Move }
 import ./plan { Plan }
 import ./review { Review }
 import ./rig { Setting }
 import ./units { Tenths }
+
+pub table Tab | key: Char | title: Str {
+  rig         | '2'       | "Rig"
+  path        | '3'       | "Path"
+}
 
 // How many feet or degrees one key press is worth.
 pub table Step | amount: Tenths | next: Step {
@@ -17,8 +26,11 @@ pub table Step | amount: Tenths | next: Step {
 pub data App {
   document: Document,
   camera: Camera,
+  tab: Tab = :path,
   step: Step = :coarse,
   setting: Setting = :home_length,
+  // The selected move, counted from 1. The start is 0.
+  move: Size,
   // Why the last key did nothing.
   notice: Text = "",
   save_problem: Text = "",
@@ -26,7 +38,7 @@ pub data App {
 
 pub fn App.new(plan: Plan) -> App {
   document = Document(plan)
-  App { camera: map.overview(plan, document.checked.value), document }
+  App { camera: map.overview(plan, document.checked.value), document, move: plan.moves.size }
 }
 
 pub fn App.plan(self) -> read Plan { @document.plan.value }
@@ -35,7 +47,12 @@ pub fn App.checked(self) -> read Review { @document.checked.value }
 
 pub fn App.show_everything(edit self) { @camera = map.overview(@plan(), @checked()) }
 
-pub fn App.zoom(edit self, factor: F64) { @camera.zoom(factor, @camera.center) }
+pub fn App.zoom(edit self, factor: F64) { @camera.zoom(factor, @focus()) }
+
+// The point that the user is working on.
+fn App.focus(self) -> Vector { @checked().legs[@move].end().axle }
+
+fn App.follow_focus(edit self) { @camera.follow(@focus()) }
 
 pub fn App.adjust_setting(edit self, steps: Int) {
   value = @plan().rig.get(@setting) + @step.amount * steps
@@ -43,4 +60,4 @@ pub fn App.adjust_setting(edit self, steps: Int) {
   @document.change(Plan { ..@plan(), rig })
 }
 
-fn App.refuse(edit self) { @notice = "That's out of range. Press s for a smaller step." }
+fn App.refuse(edit self) { @notice = "That's out of range. Press s to change the step." }

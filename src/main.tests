@@ -12,7 +12,7 @@ import ./review { review }
 const right = "\x1b[C"
 
 // The keys that lengthen the home by 5 ft.
-const lengthen = right
+const lengthen = "2{right}"
 
 fn screen(app: HostProcess) -> Text {
   var pane = tui.Pane.new(80, 24, 0)

@@ -11,10 +11,23 @@ pub type Steering = Tenths where -55 <= it <= 55
 // Where the middle of the truck's rear axle starts. The home is straight behind.
 pub data Start { at: Point, heading: Heading }
 
-pub table Gear | label: Str {
-  forward      | "Forward"
-  reverse      | "Reverse"
+pub fn Start.turned(self, clockwise: Tenths) -> Start {
+  Start { ..self, heading: Tenths.units((@heading + clockwise).units.floor_mod(3600)) }
+}
+
+pub table Gear | label: Str | abbreviation: Str | opposite: Gear {
+  forward      | "Forward"  | "Fwd"             | :reverse
+  reverse      | "Reverse"  | "Rev"             | :forward
 }
 
 // The rear axle rolls this far, with the front wheels held at one angle.
 pub data Move { gear: Gear, distance: Distance, steering: Steering = 0 }
+
+// Returns none if the move would be out of range.
+pub fn Move.adjusted(self, farther: Tenths, to_the_left: Tenths) -> Move? {
+  Move {
+    gear: @gear,
+    distance: try Distance.of(@distance + farther),
+    steering: try Steering.of(@steering + to_the_left),
+  }
+}

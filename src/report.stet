@@ -148,7 +148,7 @@ fn encounter(checked: Review, obstacle: Obstacle, approach: Approach) -> Text {
 
 pub fn place(point: Point) -> Text { "({brief(point.x)}, {brief(point.y)})" }
 
-fn position(at: Vector) -> Text { "({brief(rounded(at.x))}, {brief(rounded(at.y))})" }
+pub fn position(at: Vector) -> Text { "({brief(rounded(at.x))}, {brief(rounded(at.y))})" }
 
 pub fn compass(angle: F64) -> Text { brief(rounded(to_compass(angle)) % 360) }
 

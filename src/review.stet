@@ -35,6 +35,13 @@ pub fn Review.passes(self) -> Bool {
   @hits.is_empty() and @jackknifes.is_empty() and @oversteered.is_empty() and @is_on_lot()
 }
 
+// Whether this leg has a fault, or the first contact with a fixed obstacle.
+pub fn Review.has_fault_in(self, move: Size) -> Bool {
+  @jackknifes.has(move)
+    or @oversteered.any(index => index + 1 == move)
+    or @hits.any(index => @approaches[index]?.move == move)
+}
+
 // At some tick of the path, a part of the rig is less than a tenth of a foot from the obstacle.
 spec fn touches(legs: [Leg], obstacle: Obstacle) -> Bool {
   any leg in legs { not keeps_away(leg, obstacle.shape(), 1) }

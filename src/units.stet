@@ -13,6 +13,11 @@ pub data Point { x: Coordinate, y: Coordinate }
 
 pub fn Point.vector(self) -> Vector { vec2(F64(@x), F64(@y)) }
 
+// Returns none if that's off the map.
+pub fn Point.moved(self, east: Tenths, north: Tenths) -> Point? {
+  Point { x: try Coordinate.of(@x + east), y: try Coordinate.of(@y + north) }
+}
+
 // Writes 12.0 as "12" and 12.5 as "12.5".
 pub fn brief(value: Tenths) -> Text { value.text().without_trailing_zeros() }
 

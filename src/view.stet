@@ -1,9 +1,10 @@
 // The layout of the screen, and the keys that work on every tab.
 import extra/term_ui as ui
 import extra/tui { Style }
-import ./app { App }
-import ./keys
+import ./app { App, Tab }
+import ./controls
 import ./map { Overlay }
+import ./path_tab
 import ./report
 import ./rig_tab
 import ./units { brief }
@@ -18,11 +19,17 @@ pub fn show(edit app: App) {
   })
 
   shared_keys(edit app)
+  match app.tab {
+    :rig => rig_tab.handle_keys(edit app)
+    :path => path_tab.handle_keys(edit app)
+  }
+
+  tab_bar(app)
   ui.row(height: :fill, gap: 1, () => {
     ui.canvas(
       (edit frame) => map.draw(edit frame, app.plan(), app.checked(), app.camera, overlay(app))
     )
-    ui.column(width: :fixed(sidebar_width), () => rig_tab.show(edit app))
+    ui.column(width: :fixed(sidebar_width), () => sidebar(app))
   })
 
   verdict(app)
@@ -30,17 +37,38 @@ pub fn show(edit app: App) {
 }
 
 fn shared_keys(edit app: App) {
-  if keys.typed('s') { app.step = app.step.next }
-  if keys.typed('+') or keys.typed('=') { app.zoom(1.0 / zoom_factor) }
-  if keys.typed('-') { app.zoom(zoom_factor) }
-  if keys.typed('z') { app.show_everything() }
-  if keys.arrow(:shift) is some((east, north)) { app.camera.scroll(east, north) }
-  if keys.typed('q') { ui.quit() }
+  for tab in Tab.all {
+    if controls.typed(tab.key) { app.tab = tab }
+  }
+
+  if controls.typed('s') { app.step = app.step.next }
+  if controls.typed('+') or controls.typed('=') { app.zoom(1.0 / zoom_factor) }
+  if controls.typed('-') { app.zoom(zoom_factor) }
+  if controls.typed('z') { app.show_everything() }
+  if controls.arrow(:shift) is some((east, north)) { app.camera.scroll(east, north) }
+  if controls.typed('q') { ui.quit() }
+}
+
+fn tab_bar(app: App) {
+  ui.row(
+    () => for tab in Tab.all {
+      ui.label(" {tab.key} {tab.title} ", style: Style {
+        reverse: tab == app.tab,
+        bold: tab == app.tab,
+      })
+    }
+  )
+}
+
+fn sidebar(app: App) {
+  match app.tab {
+    :rig => rig_tab.show(app)
+    :path => path_tab.show(app)
+  }
 }
 
 fn overlay(app: App) -> Overlay {
-  move = app.plan().moves.size
-  Overlay { move, rolled: app.checked().legs[move].distance }
+  Overlay { move: app.move, rolled: app.checked().legs[app.move].distance }
 }
 
 fn verdict(app: App) {
@@ -67,13 +95,16 @@ fn verdict(app: App) {
 
 fn help(app: App) {
   if app.notice.is_empty() {
-    keys.show_help(rig_tab.help)
+    controls.show_help(match app.tab {
+      :rig => rig_tab.help
+      :path => path_tab.help(app)
+    })
   } else {
     ui.label(app.notice, style: Style { color: :yellow, bold: true })
   }
 
   if app.save_problem.is_empty() {
-    keys.show_help("s step {brief(app.step.amount)}|+- zoom|z fit|q quit")
+    controls.show_help("s step {brief(app.step.amount)}|+- zoom|z fit|q quit")
   } else {
     ui.label(app.save_problem, style: Style { color: :red, bold: true })
   }

@@ -1,5 +1,7 @@
 // A Session runs the view with no terminal.
+import ./path { Move }
 import ./plan { Plan }
+import ./sample
 
 const up = "\x1b[A"
 const down = "\x1b[B"
@@ -15,13 +17,53 @@ fn press(edit app: App, keys: Str) -> Text {
 
 test "the arrows choose a measurement and adjust it by the step" {
   var app = App(Plan.blank())
-  screen = press(edit app, "{down}{down}{up}{left}s{right}s{right}")
+  screen = press(edit app, "2{down}{down}{up}{left}s{right}s{right}")
   expect app.plan().rig.home_width == 12.1 and screen.contains("12.1 ft")
 }
 
 test "a measurement that's out of range is refused, with a notice until the next key" {
   var app = App(Plan.blank())
-  expect press(edit app, "{down}{left.repeat(3)}").contains("out of range")
+  expect press(edit app, "2{down}{left.repeat(3)}").contains("out of range")
   expect app.plan().rig.home_width == 6
   expect not press(edit app, "s").contains("out of range")
+}
+
+test "a path is laid out of forward and reverse arcs" {
+  var app = App(Plan.blank())
+  screen = press(edit app, "f{up}{up}{left}{left}r{down}s{right}")
+  expect app.plan().moves == [
+    Move { gear: :forward, distance: 30, steering: 10 },
+    Move { gear: :reverse, distance: 15, steering: -1 },
+  ]
+  expect screen.contains("1 Fwd 30 ft, 10° left") and screen.contains("2 Rev 15 ft, 1° right")
+}
+
+test "an earlier move can be straightened, reversed, followed by a new one and deleted" {
+  var app = App(Plan.blank())
+  _ = press(edit app, "f{left}f{up}\x1b[Z0g")
+  expect app.plan().moves
+    == [Move { gear: :reverse, distance: 20 }, Move { gear: :forward, distance: 25 }]
+  _ = press(edit app, "f{down},x")
+  expect app.plan().moves.map(move => move.distance) == [15.0, 25.0] and app.move == 0
+}
+
+test "the start slides and turns, and can't be deleted" {
+  var app = App(sample.plan())
+  screen = press(edit app, "\t{right}{up}{up}[xg")
+  expect screen.contains("Truck at (5, -60)") and screen.contains("Truck heading 355°")
+  expect app.plan().moves == sample.plan().moves
+}
+
+test "the verdict follows each key, and marks the move that's at fault" {
+  var app = App(sample.plan())
+  expect press(edit app, "").contains("PASSES  Take down 2: Corner fence, No. 13's front fence")
+  screen = press(edit app, up.repeat(5))
+  expect screen.contains("FAILS  The home ends with a corner")
+  expect press(edit app, right.repeat(4)).contains("!6 Rev 60 ft, 16° right")
+}
+
+test "the list and the map follow a long path" {
+  var app = App(Plan.blank())
+  expect press(edit app, "f".repeat(40)).contains("40 Fwd 20 ft, straight")
+  expect (app.camera.center.x - 800.0).abs() < app.camera.span.x / 2.0
 }

@@ -28,6 +28,8 @@ fn main() {
   :started(child) = exec.start("{program} park.json", options) else panic("it didn't start")
   terminal = Exec.stream(child, :input) else panic("it has no terminal")
   var screen = tui.Pane.new(80, 24, 0)
+  wait_for(terminal, edit screen, "FAILS")
+  terminal.add("2".bytes)
   wait_for(terminal, edit screen, "76 ft")
   terminal.add("\x1b[C".bytes)
   wait_for(terminal, edit screen, "81 ft")

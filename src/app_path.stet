@@ -1,0 +1,62 @@
+// Laying the truck's path.
+part of app
+
+const new_move_distance = 20
+
+pub fn App.select_move(edit self, by: Int) {
+  @move = (@move + by).floor_mod(@plan().moves.size + 1)
+  @follow_focus()
+}
+
+// Adds a straight move after the selected one.
+pub fn App.add_move(edit self, gear: Gear) {
+  var plan = copy @plan()
+  plan.moves.insert(@move, Move { gear, distance: new_move_distance })
+  @change_path(plan, @move + 1)
+}
+
+pub fn App.remove_move(edit self) {
+  require @move > 0
+
+  var plan = copy @plan()
+  plan.moves.remove(@move - 1)
+  @change_path(plan, @move - 1)
+}
+
+// Makes the selected move some steps longer, and turns its wheels some steps to the right.
+pub fn App.adjust_move(edit self, longer: Int, right: Int) {
+  move =
+    @selected_move().adjusted(@step.amount * longer, @step.amount * -right) else return @refuse()
+  @replace_move(move)
+}
+
+pub fn App.straighten_move(edit self) { @replace_move(Move { ..@selected_move(), steering: 0 }) }
+
+pub fn App.shift_gear(edit self) {
+  @replace_move(Move { ..@selected_move(), gear: @selected_move().gear.opposite })
+}
+
+pub fn App.slide_start(edit self, east: Int, north: Int) {
+  var plan = copy @plan()
+  plan.start.at =
+    plan.start.at.moved(@step.amount * east, @step.amount * north) else return @refuse()
+  @change_path(plan, @move)
+}
+
+pub fn App.turn_start(edit self, clockwise: Int) {
+  @change_path(Plan { ..@plan(), start: @plan().start.turned(@step.amount * clockwise) }, @move)
+}
+
+fn App.selected_move(self) -> Move { @plan().moves[@move - 1] }
+
+fn App.replace_move(edit self, move: Move) {
+  var plan = copy @plan()
+  plan.moves[@move - 1] = move
+  @change_path(plan, @move)
+}
+
+fn App.change_path(edit self, plan: Plan, selected: Size) {
+  @document.change(plan)
+  @move = selected
+  @follow_focus()
+}

@@ -1,0 +1,54 @@
+// The tab for laying the truck's path.
+import extra/term_ui as ui
+import extra/tui { Style }
+import ./app { App }
+import ./controls
+import ./report
+import ./units { brief }
+
+pub fn help(app: App) -> Str {
+  if app.move == 0 {
+    "←↑↓→ slide|[] turn|f forward|r reverse|Tab next"
+  } else {
+    "↑↓ length|←→ steer|f forward|r reverse|g gear|x delete|Tab next"
+  }
+}
+
+pub fn handle_keys(edit app: App) {
+  if controls.next_or_previous() is some(by) { app.select_move(by) }
+  if controls.typed('f') { app.add_move(:forward) }
+  if controls.typed('r') { app.add_move(:reverse) }
+  if app.move == 0 {
+    if controls.arrow() is some((east, north)) { app.slide_start(east, north) }
+    if controls.bracket() is some(clockwise) { app.turn_start(clockwise) }
+  } else {
+    if controls.arrow() is some((right, longer)) { app.adjust_move(longer, right) }
+    if controls.typed('0') { app.straighten_move() }
+    if controls.typed('g') { app.shift_gear() }
+    if controls.typed('x') { app.remove_move() }
+  }
+}
+
+pub fn show(app: App) {
+  controls.selection_list(app.plan().moves.size + 1, app.move, move => ui.row(() => {
+    is_faulty = app.checked().has_fault_in(move)
+    style = Style { color: if is_faulty { :red } else { :usual }, reverse: move == app.move }
+    ui.label("{if is_faulty { "!" } else { " " }}{summary(app, move)}", style: style, width: :fill)
+  }))
+
+  pose = app.checked().legs[app.move].end()
+  ui.separator()
+  ui.label("Truck at {report.position(pose.axle)}")
+  ui.label("Truck heading {report.compass(pose.heading)}°")
+  ui.label("Home heading  {report.compass(pose.heading - pose.hitch_angle)}°")
+  limit = app.plan().rig.hitch_limit
+  ui.label("Hitch {report.degrees_up(pose.hitch_degrees())}° of {brief(limit)}°", style: Style {
+    color: if pose.hitch_degrees() > F64(limit) { :red } else { :usual },
+  })
+}
+
+fn summary(app: App, number: Size) -> Text {
+  if number == 0 { return "Start" }
+  move = app.plan().moves[number - 1]
+  "{number} {move.gear.abbreviation} {brief(move.distance)} ft, {report.wheels(move)}"
+}
