@@ -1,17 +1,19 @@
 // The state of the interface, and what the user can do to it. Nothing here draws or uses a port.
-part app_path
+part app_park, app_path
 
 import ./camera { Camera }
 import ./document { Document }
-import ./geometry { Vector }
+import ./geometry { Shape, Vector }
 import ./map
+import ./park { Kind, Strip, Thing }
 import ./path { Gear, Move }
 import ./plan { Plan }
 import ./review { Review }
 import ./rig { Setting }
-import ./units { Tenths }
+import ./units { Point, Tenths }
 
 pub table Tab | key: Char | title: Str {
+  park        | '1'       | "Park"
   rig         | '2'       | "Rig"
   path        | '3'       | "Path"
 }
@@ -26,8 +28,11 @@ pub table Step | amount: Tenths | next: Step {
 pub data App {
   document: Document,
   camera: Camera,
-  tab: Tab = :path,
+  tab: Tab,
   step: Step = :coarse,
+  cursor: Point,
+  selected: Thing? = none,
+  draft: Draft? = none,
   setting: Setting = :home_length,
   // The selected move, counted from 1. The start is 0.
   move: Size,
@@ -38,7 +43,13 @@ pub data App {
 
 pub fn App.new(plan: Plan) -> App {
   document = Document(plan)
-  App { camera: map.overview(plan, document.checked.value), document, move: plan.moves.size }
+  App {
+    camera: map.overview(plan, document.checked.value),
+    document,
+    tab: if plan.moves.is_empty() { :park } else { :path },
+    cursor: plan.start.at,
+    move: plan.moves.size,
+  }
 }
 
 pub fn App.plan(self) -> read Plan { @document.plan.value }
@@ -50,7 +61,9 @@ pub fn App.show_everything(edit self) { @camera = map.overview(@plan(), @checked
 pub fn App.zoom(edit self, factor: F64) { @camera.zoom(factor, @focus()) }
 
 // The point that the user is working on.
-fn App.focus(self) -> Vector { @checked().legs[@move].end().axle }
+fn App.focus(self) -> Vector {
+  if @tab is :park { @cursor.vector() } else { @checked().legs[@move].end().axle }
+}
 
 fn App.follow_focus(edit self) { @camera.follow(@focus()) }
 

@@ -1,7 +1,7 @@
 // Draws the park, the path and the ground that the rig sweeps.
-import extra/tui { Frame, display_width }
+import extra/tui { Frame, Style, display_width }
 import ./camera { Camera }
-import ./geometry { Shape }
+import ./geometry { Shape, Vector }
 import ./park { Obstacle }
 import ./plan { Plan }
 import ./raster { Ink, Raster }
@@ -13,6 +13,8 @@ pub data Overlay {
   // The move that stands out, and how far through it the rig is drawn.
   move: Size,
   rolled: F64,
+  selection: Shape? = none,
+  cursor: Vector? = none,
 }
 
 // A camera that shows everything.
@@ -51,9 +53,14 @@ pub fn draw(edit frame: Frame, plan: Plan, checked: Review, camera: Camera, over
     raster.draw(footprint.shape(part), if is_jackknifed { :hit } else { :rig })
   }
 
+  if overlay.selection is some(shape) { raster.draw(shape, :selection) }
+
   raster.paint(edit frame)
   name_homes(edit frame, raster, plan, checked)
   scale_bar(edit frame, raster)
+  if overlay.cursor is some(point) and raster.cell_of(point) is some((column, row)) {
+    frame.put(column, row, "+", Style { color: Ink.selection.color, bold: true, reverse: true })
+  }
 }
 
 // Shades all the ground that the rig covers in a move, and draws the track of the truck's rear

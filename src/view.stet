@@ -4,6 +4,7 @@ import extra/tui { Style }
 import ./app { App, Tab }
 import ./controls
 import ./map { Overlay }
+import ./park_tab
 import ./path_tab
 import ./report
 import ./rig_tab
@@ -20,6 +21,7 @@ pub fn show(edit app: App) {
 
   shared_keys(edit app)
   match app.tab {
+    :park => park_tab.handle_keys(edit app)
     :rig => rig_tab.handle_keys(edit app)
     :path => path_tab.handle_keys(edit app)
   }
@@ -62,13 +64,16 @@ fn tab_bar(app: App) {
 
 fn sidebar(app: App) {
   match app.tab {
+    :park => park_tab.show(app)
     :rig => rig_tab.show(app)
     :path => path_tab.show(app)
   }
 }
 
 fn overlay(app: App) -> Overlay {
-  Overlay { move: app.move, rolled: app.checked().legs[app.move].distance }
+  at_rest = Overlay { move: app.move, rolled: app.checked().legs[app.move].distance }
+  if app.tab is not :park { return at_rest }
+  Overlay { ..at_rest, selection: app.highlighted(), cursor: app.cursor.vector() }
 }
 
 fn verdict(app: App) {
@@ -96,6 +101,7 @@ fn verdict(app: App) {
 fn help(app: App) {
   if app.notice.is_empty() {
     controls.show_help(match app.tab {
+      :park => park_tab.help(app)
       :rig => rig_tab.help
       :path => path_tab.help(app)
     })

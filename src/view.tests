@@ -1,7 +1,9 @@
 // A Session runs the view with no terminal.
+import ./park { Obstacle, Strip }
 import ./path { Move }
 import ./plan { Plan }
 import ./sample
+import ./units { Point, Tenths }
 
 const up = "\x1b[A"
 const down = "\x1b[B"
@@ -30,7 +32,7 @@ test "a measurement that's out of range is refused, with a notice until the next
 
 test "a path is laid out of forward and reverse arcs" {
   var app = App(Plan.blank())
-  screen = press(edit app, "f{up}{up}{left}{left}r{down}s{right}")
+  screen = press(edit app, "3f{up}{up}{left}{left}r{down}s{right}")
   expect app.plan().moves == [
     Move { gear: :forward, distance: 30, steering: 10 },
     Move { gear: :reverse, distance: 15, steering: -1 },
@@ -40,7 +42,7 @@ test "a path is laid out of forward and reverse arcs" {
 
 test "an earlier move can be straightened, reversed, followed by a new one and deleted" {
   var app = App(Plan.blank())
-  _ = press(edit app, "f{left}f{up}\x1b[Z0g")
+  _ = press(edit app, "3f{left}f{up}\x1b[Z0g")
   expect app.plan().moves
     == [Move { gear: :reverse, distance: 20 }, Move { gear: :forward, distance: 25 }]
   _ = press(edit app, "f{down},x")
@@ -64,6 +66,45 @@ test "the verdict follows each key, and marks the move that's at fault" {
 
 test "the list and the map follow a long path" {
   var app = App(Plan.blank())
-  expect press(edit app, "f".repeat(40)).contains("40 Fwd 20 ft, straight")
+  expect press(edit app, "3" + "f".repeat(40)).contains("40 Fwd 20 ft, straight")
   expect (app.camera.center.x - 800.0).abs() < app.camera.span.x / 2.0
+}
+
+fn strip(x1: Tenths, y1: Tenths, x2: Tenths, y2: Tenths, width: Tenths) -> Strip {
+  Strip { from: Point { x: x1, y: y1 }, to: Point { x: x2, y: y2 }, width }
+}
+
+test "lanes, homes, trees, fences and the lot are drawn from the cursor" {
+  var app = App(Plan.blank())
+  _ = press(edit app, "l{right}{right}\r{up}h{up}{up}]\rt\rf{left}\rf{left}\ro{down}[\r")
+  park = app.plan().park
+  expect park.lanes == [strip(0, 0, 10, 0, 24)] and park.lot == strip(0, 15, 0, 10, 30)
+  expect park.obstacles == [
+    Obstacle { name: "Home 1", kind: :home, strip: strip(10, 5, 10, 15, 19), is_removable: false },
+    Obstacle { name: "Tree 1", kind: :tree, strip: strip(10, 15, 10, 15, 6), is_removable: false },
+    Obstacle {
+      name: "Fence 1",
+      kind: :fence,
+      strip: strip(10, 15, 5, 15, 0.5),
+      is_removable: true,
+    },
+    Obstacle { name: "Fence 2", kind: :fence, strip: strip(5, 15, 0, 15, 0.5), is_removable: true },
+  ]
+}
+
+test "a drawing shows its length, can be canceled, and needs a length unless it's a tree" {
+  var app = App(Plan.blank())
+  expect press(edit app, "h\r").contains("Move the cursor")
+  expect press(edit app, "{right.repeat(3)}{up.repeat(4)}").contains("25 ft long")
+  _ = press(edit app, "\x1b")
+  expect app.draft is none and app.plan() == Plan.blank()
+}
+
+test "the cursor selects what it's over, and Tab goes through everything" {
+  var app = App(sample.plan())
+  _ = press(edit app, "1{up}")
+  expect app.selected == :lane(0)
+  expect press(edit app, right.repeat(3)).contains("Corner fence\n")
+  _ = press(edit app, "\t\t\t")
+  expect app.selected == :lot and app.cursor == app.plan().park.lot.from
 }
