@@ -5,7 +5,7 @@ import ./camera { Camera }
 import ./document { Document }
 import ./geometry { Shape, Vector }
 import ./map
-import ./park { Kind, Strip, Thing }
+import ./park { Kind, Name, Strip, Thing }
 import ./path { Gear, Move }
 import ./plan { Plan }
 import ./review { Review }
@@ -33,6 +33,8 @@ pub data App {
   cursor: Point,
   selected: Thing? = none,
   draft: Draft? = none,
+  // What has been typed, while the selected obstacle is being named.
+  typed_name: Text? = none,
   setting: Setting = :home_length,
   // The selected move, counted from 1. The start is 0.
   move: Size,

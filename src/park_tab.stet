@@ -9,13 +9,18 @@ import ./report
 import ./units { brief }
 
 pub fn help(app: App) -> Str {
-  if app.draft is not none { return "←↑↓→ move|[] width|Enter put down|Esc cancel" }
+  if app.draft is not none {
+    return "←↑↓→ move|[] width|e an end|m all of it|Enter put down|Esc cancel"
+  }
+
   "←↑↓→ cursor|l lane|h home|t tree|f fence|o lot|Tab select"
 }
 
 pub fn handle_keys(edit app: App) {
   if controls.arrow() is some((east, north)) { app.move_cursor(east, north) }
   if controls.bracket() is some(steps) { app.widen(steps) }
+  if controls.typed('m') { app.pick_up() }
+  if controls.typed('e') { app.grip_end() }
   if app.draft is not none {
     if ui.is_pressed(:enter) { app.put_down() }
     if ui.is_pressed(:escape) { app.draft = none }
@@ -28,6 +33,19 @@ pub fn handle_keys(edit app: App) {
   if controls.typed('t') { app.begin_drawing(:new_obstacle(:tree)) }
   if controls.typed('f') { app.begin_drawing(:new_obstacle(:fence)) }
   if controls.typed('o') { app.begin_drawing(:existing(:lot)) }
+  if controls.typed('r') { app.toggle_removable() }
+  if controls.typed('n') { app.begin_naming() }
+  if controls.typed('x') { app.remove_thing() }
+}
+
+pub fn name_dialog(edit app: App) {
+  var typed = app.typed_name else return
+  ui.dialog("name", "New name", width: :fixed(40), () => {
+    is_entered = ui.text_input("name", edit typed, placeholder: "Enter accepts, and Esc cancels")
+    app.typed_name = typed
+    if is_entered { app.finish_naming() }
+    if ui.is_pressed(:escape) { app.typed_name = none }
+  })
 }
 
 pub fn show(app: App) {
@@ -38,6 +56,10 @@ pub fn show(app: App) {
   } else if app.selected is some(thing) {
     describe(title(app, :existing(thing)), app.plan().park.strip(thing))
     if thing is :obstacle(index) { ui.text(standing(app, index)) }
+    ui.separator()
+    controls.show_help("m move|e move an end")
+    controls.show_help(if thing is :lot { "[] width" } else { "[] width|x delete" })
+    if thing is :obstacle(_) { controls.show_help("n name|r fixed/removable") }
   } else {
     ui.text(
       "To draw something, put the cursor at one end and press its letter. Then go to the other end and press Enter.",

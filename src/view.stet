@@ -36,6 +36,7 @@ pub fn show(edit app: App) {
 
   verdict(app)
   help(app)
+  park_tab.name_dialog(edit app)
 }
 
 fn shared_keys(edit app: App) {

@@ -108,3 +108,33 @@ test "the cursor selects what it's over, and Tab goes through everything" {
   _ = press(edit app, "\t\t\t")
   expect app.selected == :lot and app.cursor == app.plan().park.lot.from
 }
+
+test "a thing is moved whole or by either end, and only once it's put down" {
+  var app = App(Plan.blank())
+  _ = press(edit app, "f{right}{right}\rm{up}")
+  expect app.plan().park.obstacles[0].strip == strip(0, 0, 10, 0, 0.5)
+  _ = press(edit app, "\re{right}e{down}s]\r")
+  expect app.plan().park.obstacles[0].strip == strip(0, 0, 15, 5, 1.5)
+}
+
+test "making a touched fence fixed fails the plan, and deleting it mends that" {
+  var app = App(sample.plan())
+  screen = press(edit app, "1{right.repeat(3)}r")
+  expect screen.contains("FAILS  Corner fence is hit by") and screen.contains("Fixed, and HIT")
+  expect press(edit app, "x").contains("PASSES  Take down 1: No. 13's front fence")
+}
+
+test "the lot can't be deleted, and a key that needs a selection says so" {
+  var app = App(Plan.blank())
+  expect press(edit app, each("x", "m", "e", "r", "n", "]")).contains("First put the cursor on")
+  expect press(edit app, "\tx").contains("A plan needs its lot") and app.plan() == Plan.blank()
+}
+
+test "a name may hold the letters that are keys, and can't be blank" {
+  var app = App(Plan.blank())
+  expect press(edit app, "t\rn \r").contains("Type a name")
+  _ = press(edit app, "quince 1 \r")
+  expect app.plan().park.obstacles[0].name == "quince 1" and app.typed_name is none
+  _ = press(edit app, "nash\x1b")
+  expect app.plan().park.obstacles[0].name == "quince 1" and app.typed_name is none
+}
