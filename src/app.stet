@@ -72,7 +72,23 @@ fn App.follow_focus(edit self) { @camera.follow(@focus()) }
 pub fn App.adjust_setting(edit self, steps: Int) {
   value = @plan().rig.get(@setting) + @step.amount * steps
   rig = @plan().rig.changed(@setting, value) else return @refuse()
-  @document.change(Plan { ..@plan(), rig })
+  @document.change(Plan { ..@plan(), rig }, @setting.name)
+}
+
+// If something is held, this just lets go of it.
+pub fn App.undo(edit self) {
+  if @draft.take() is not none { return }
+  if @document.undo() { @drop_stale_selection() } else { @notice = "There's nothing to undo." }
+}
+
+pub fn App.redo(edit self) {
+  if @document.redo() { @drop_stale_selection() } else { @notice = "There's nothing to redo." }
+}
+
+// Selections are positions in the plan's lists, which another version may not share.
+fn App.drop_stale_selection(edit self) {
+  (@selected, @draft) = (none, none)
+  @move = min(@move, @plan().moves.size)
 }
 
 fn App.refuse(edit self) { @notice = "That's out of range. Press s to change the step." }

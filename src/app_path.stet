@@ -27,7 +27,7 @@ pub fn App.remove_move(edit self) {
 pub fn App.adjust_move(edit self, longer: Int, right: Int) {
   move =
     @selected_move().adjusted(@step.amount * longer, @step.amount * -right) else return @refuse()
-  @replace_move(move)
+  @replace_move(move, "{if longer == 0 { "steering" } else { "length" }} of {@move}")
 }
 
 pub fn App.straighten_move(edit self) { @replace_move(Move { ..@selected_move(), steering: 0 }) }
@@ -40,23 +40,27 @@ pub fn App.slide_start(edit self, east: Int, north: Int) {
   var plan = copy @plan()
   plan.start.at =
     plan.start.at.moved(@step.amount * east, @step.amount * north) else return @refuse()
-  @change_path(plan, @move)
+  @change_path(plan, @move, "place of the start")
 }
 
 pub fn App.turn_start(edit self, clockwise: Int) {
-  @change_path(Plan { ..@plan(), start: @plan().start.turned(@step.amount * clockwise) }, @move)
+  @change_path(
+    Plan { ..@plan(), start: @plan().start.turned(@step.amount * clockwise) },
+    @move,
+    "heading of the start",
+  )
 }
 
 fn App.selected_move(self) -> Move { @plan().moves[@move - 1] }
 
-fn App.replace_move(edit self, move: Move) {
+fn App.replace_move(edit self, move: Move, topic: Text? = none) {
   var plan = copy @plan()
   plan.moves[@move - 1] = move
-  @change_path(plan, @move)
+  @change_path(plan, @move, topic)
 }
 
-fn App.change_path(edit self, plan: Plan, selected: Size) {
-  @document.change(plan)
+fn App.change_path(edit self, plan: Plan, selected: Size, topic: Text? = none) {
+  @document.change(plan, topic)
   @move = selected
   @follow_focus()
 }

@@ -1,9 +1,16 @@
-// The plan that's being edited, with its review.
+// The plan that's being edited, with its review and its history.
 import ./plan { Plan }
 import ./review { Review, review }
 
-// Both are frozen because the screen copies its state for each key.
-pub type Document { pub readonly plan: Frozen<Plan>, pub readonly checked: Frozen<Review> }
+// The plans and the review are frozen because the screen copies its state for each key.
+pub type Document {
+  pub readonly plan: Frozen<Plan>,
+  pub readonly checked: Frozen<Review>,
+  past: List<Frozen<Plan>> = [],
+  future: List<Frozen<Plan>> = [],
+  // What the last change adjusted, if the next one may join it.
+  topic: Text? = none,
+}
   // The verdict is never left over from an earlier plan.
   claim identical(@checked.value, review(@plan.value))
 
@@ -13,8 +20,34 @@ pub fn Document.new(plan: Plan) -> Document {
   Document { plan: Frozen.of(plan), checked: Frozen.of(review(plan)) }
 }
 
-pub fn Document.change(edit self, plan: Plan) {
+// Changes in a row that have the same topic are undone together, as when a key is held down.
+pub fn Document.change(edit self, plan: Plan, topic: Text? = none) {
   claim @plan.value == plan
 
-  self = Document(plan)
+  if plan == @plan.value { return }
+  if topic is none or topic != @topic { @past.push(@plan) }
+  @future.clear()
+  @topic = topic
+  @show(Frozen.of(plan))
+}
+
+// Returns false if there's nothing to undo.
+pub fn Document.undo(edit self) -> Bool {
+  earlier = @past.pop() else return false
+  @future.push(@plan)
+  @topic = none
+  @show(earlier)
+  true
+}
+
+pub fn Document.redo(edit self) -> Bool {
+  later = @future.pop() else return false
+  @past.push(@plan)
+  @show(later)
+  true
+}
+
+fn Document.show(edit self, take plan: Frozen<Plan>) {
+  @checked = Frozen.of(review(plan.value))
+  @plan = plan
 }

@@ -49,6 +49,8 @@ fn shared_keys(edit app: App) {
   if controls.typed('-') { app.zoom(zoom_factor) }
   if controls.typed('z') { app.show_everything() }
   if controls.arrow(:shift) is some((east, north)) { app.camera.scroll(east, north) }
+  if controls.typed('u') { app.undo() }
+  if controls.typed('U') { app.redo() }
   if controls.typed('q') { ui.quit() }
 }
 
@@ -111,7 +113,7 @@ fn help(app: App) {
   }
 
   if app.save_problem.is_empty() {
-    controls.show_help("s step {brief(app.step.amount)}|+- zoom|z fit|q quit")
+    controls.show_help("s step {brief(app.step.amount)}|+- zoom|z fit|u undo|q quit")
   } else {
     ui.label(app.save_problem, style: Style { color: :red, bold: true })
   }

@@ -2,6 +2,7 @@
 import ./park { Obstacle, Strip }
 import ./path { Move }
 import ./plan { Plan }
+import ./review { review }
 import ./sample
 import ./units { Point, Tenths }
 
@@ -137,4 +138,44 @@ test "a name may hold the letters that are keys, and can't be blank" {
   expect app.plan().park.obstacles[0].name == "quince 1" and app.typed_name is none
   _ = press(edit app, "nash\x1b")
   expect app.plan().park.obstacles[0].name == "quince 1" and app.typed_name is none
+}
+
+test "undo takes back a run of one adjustment at once, and redo brings it back" {
+  var app = App(Plan.blank())
+  _ = press(edit app, "3f{up}{up}{left}{left}u")
+  expect app.plan().moves == [Move { gear: :forward, distance: 30 }]
+  expect press(edit app, "uuu").contains("nothing to undo") and app.plan() == Plan.blank()
+  _ = press(edit app, "UUU")
+  expect app.plan().moves == [Move { gear: :forward, distance: 30, steering: 10 }]
+  expect press(edit app, "ufU").contains("nothing to redo")
+}
+
+const all_keys: List<Text> = [up, down, left, right, "\r", "\t", "\x1b[1;2A", "\x1b[1;2D", "\x1b"]
+  + "123,[]0efghlmnorstuUxz+-".char_list().map(char => "{char}")
+
+// Random keys mostly undo each other, so each is pressed up to three times.
+test "whatever is typed, the verdict is the plan's, and undo gets the first plan back" (
+  presses: List<(u8, u8)>,
+  is_blank: Bool,
+) {
+  first = if is_blank { Plan.blank() } else { sample.plan() }
+  var app = App(first)
+  for (key, times) in presses.first_items(40) {
+    for _ in 0..=times % 3 { _ = press(edit app, all_keys[Int(key) % all_keys.size]) }
+  }
+
+  screen = press(edit app, "\x1b")
+  expect screen.contains(" PASSES ") == review(app.plan()).passes()
+  expect screen.contains(" FAILS ") != review(app.plan()).passes()
+  while app.document.undo() {}
+  expect app.plan() == first
+}
+
+test "a screen of any size can be drawn" (columns: u8, rows: u8) {
+  var app = App(sample.plan()), session = ui.Session.new((Int(columns), Int(rows)))
+  for tab in Tab.all {
+    app.tab = tab
+    frame = session.render((edit provider) => with ui.View = edit provider { show(edit app) })
+    if columns >= 40 and rows >= 12 { expect frame.text().contains("PASSES") }
+  }
 }
