@@ -10,6 +10,7 @@ import ./path { Gear, Move }
 import ./plan { Plan }
 import ./review { Review }
 import ./rig { Setting }
+import ./route { Pose }
 import ./units { Point, Tenths }
 
 pub table Tab | key: Char | title: Str {
@@ -38,6 +39,7 @@ pub data App {
   setting: Setting = :home_length,
   // The selected move, counted from 1. The start is 0.
   move: Size,
+  playback: Playback? = none,
   // Why the last key did nothing.
   notice: Text = "",
   save_problem: Text = "",
@@ -64,7 +66,7 @@ pub fn App.zoom(edit self, factor: F64) { @camera.zoom(factor, @focus()) }
 
 // The point that the user is working on.
 fn App.focus(self) -> Vector {
-  if @tab is :park { @cursor.vector() } else { @checked().legs[@move].end().axle }
+  if @tab is :park { @cursor.vector() } else { @shown_pose().axle }
 }
 
 fn App.follow_focus(edit self) { @camera.follow(@focus()) }
@@ -87,7 +89,7 @@ pub fn App.redo(edit self) {
 
 // Selections are positions in the plan's lists, which another version may not share.
 fn App.drop_stale_selection(edit self) {
-  (@selected, @draft) = (none, none)
+  (@selected, @draft, @playback) = (none, none, none)
   @move = min(@move, @plan().moves.size)
 }
 

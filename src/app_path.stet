@@ -3,8 +3,42 @@ part of app
 
 const new_move_distance = 20
 
+// The rig is being driven along the path, and is this far into the selected move.
+pub data Playback { rolled: F64, is_paused: Bool = false }
+
+// How far into the selected move the rig is drawn.
+pub fn App.rolled(self) -> F64 { @playback?.rolled else @checked().legs[@move].distance }
+
+pub fn App.shown_pose(self) -> Pose { @checked().legs[@move].pose(@rolled()) }
+
+pub fn App.play_or_pause(edit self) {
+  if edit @playback is some(playback) {
+    playback.is_paused = not playback.is_paused
+  } else {
+    (@move, @playback) = (0, Playback { rolled: 0.0 })
+  }
+}
+
+// Drives on by half a step, or to the end of the move if that's nearer.
+pub fn App.drive_on(edit self) {
+  edit playback = @playback else return
+  if playback.rolled >= @document.checked.legs[@move].distance {
+    if @move == @document.plan.moves.size {
+      @playback = none
+      return
+    }
+
+    (@move, playback.rolled) = (@move + 1, 0.0)
+  }
+
+  playback.rolled =
+    min(playback.rolled + F64(@step.amount) / 2.0, @document.checked.legs[@move].distance)
+  @follow_focus()
+}
+
 pub fn App.select_move(edit self, by: Int) {
   @move = (@move + by).floor_mod(@plan().moves.size + 1)
+  @playback = none
   @follow_focus()
 }
 
@@ -61,6 +95,6 @@ fn App.replace_move(edit self, move: Move, topic: Text? = none) {
 
 fn App.change_path(edit self, plan: Plan, selected: Size, topic: Text? = none) {
   @document.change(plan, topic)
-  @move = selected
+  (@move, @playback) = (selected, none)
   @follow_focus()
 }

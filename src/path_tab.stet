@@ -6,15 +6,25 @@ import ./controls
 import ./report
 import ./units { brief }
 
+const frame_time = 50ms
+
 pub fn help(app: App) -> Str {
+  if app.playback is some(playback) {
+    return if playback.is_paused { "Space go on|Esc stop" } else { "Space pause|Esc stop" }
+  }
+
   if app.move == 0 {
-    "←↑↓→ slide|[] turn|f forward|r reverse|Tab next"
+    "←↑↓→ slide|[] turn|f forward|r reverse|Tab next|Space play"
   } else {
-    "↑↓ length|←→ steer|f forward|r reverse|g gear|x delete|Tab next"
+    "↑↓ length|←→ steer|f forward|r reverse|x delete|Tab next|Space play"
   }
 }
 
 pub fn handle_keys(edit app: App) {
+  if controls.typed(' ') { app.play_or_pause() }
+  if ui.is_pressed(:escape) { app.playback = none }
+  if app.playback?.is_paused == false and ui.every("playback", frame_time) { app.drive_on() }
+
   if controls.next_or_previous() is some(by) { app.select_move(by) }
   if controls.typed('f') { app.add_move(:forward) }
   if controls.typed('r') { app.add_move(:reverse) }
@@ -36,7 +46,7 @@ pub fn show(app: App) {
     ui.label("{if is_faulty { "!" } else { " " }}{summary(app, move)}", style: style, width: :fill)
   }))
 
-  pose = app.checked().legs[app.move].end()
+  pose = app.shown_pose()
   ui.separator()
   ui.label("Truck at {report.position(pose.axle)}")
   ui.label("Truck heading {report.compass(pose.heading)}°")

@@ -74,7 +74,7 @@ fn sidebar(app: App) {
 }
 
 fn overlay(app: App) -> Overlay {
-  at_rest = Overlay { move: app.move, rolled: app.checked().legs[app.move].distance }
+  at_rest = Overlay { move: app.move, rolled: app.rolled() }
   if app.tab is not :park { return at_rest }
   Overlay { ..at_rest, selection: app.highlighted(), cursor: app.cursor.vector() }
 }

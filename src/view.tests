@@ -151,7 +151,7 @@ test "undo takes back a run of one adjustment at once, and redo brings it back" 
 }
 
 const all_keys: List<Text> = [up, down, left, right, "\r", "\t", "\x1b[1;2A", "\x1b[1;2D", "\x1b"]
-  + "123,[]0efghlmnorstuUxz+-".char_list().map(char => "{char}")
+  + " 123,[]0efghlmnorstuUxz+-".char_list().map(char => "{char}")
 
 // Random keys mostly undo each other, so each is pressed up to three times.
 test "whatever is typed, the verdict is the plan's, and undo gets the first plan back" (
@@ -162,6 +162,7 @@ test "whatever is typed, the verdict is the plan's, and undo gets the first plan
   var app = App(first)
   for (key, times) in presses.first_items(40) {
     for _ in 0..=times % 3 { _ = press(edit app, all_keys[Int(key) % all_keys.size]) }
+    if app.playback is not none { _ = watch(edit app, 3) }
   }
 
   screen = press(edit app, "\x1b")
@@ -178,4 +179,34 @@ test "a screen of any size can be drawn" (columns: u8, rows: u8) {
     frame = session.render((edit provider) => with ui.View = edit provider { show(edit app) })
     if columns >= 40 and rows >= 12 { expect frame.text().contains("PASSES") }
   }
+}
+
+// Lets this many frames of playback go by, and returns the text on the screen.
+fn watch(edit app: App, frames: Int) -> Text {
+  var session = ui.Session.new((80, 24)), screen = ""
+  for _ in 0..=frames {
+    screen =
+      session.render((edit provider) => with ui.View = edit provider { show(edit app) }).text()
+    session.advance(50ms)
+  }
+
+  screen
+}
+
+test "Space drives the rig along the path, pauses it, and ends at the last move" {
+  var app = App(Plan.blank())
+  _ = press(edit app, "3fr{down} ")
+  expect watch(edit app, 4).contains("Truck at (10, 0)")
+  _ = press(edit app, " ")
+  expect watch(edit app, 4).contains("Truck at (10, 0)")
+  _ = press(edit app, " ")
+  expect watch(edit app, 5).contains("Truck at (17.5, 0)") and app.move == 2
+  expect watch(edit app, 20).contains("Truck at (5, 0)") and app.playback is none
+}
+
+test "shortening a move ends the playback" {
+  var app = App(Plan.blank())
+  _ = press(edit app, "3f ")
+  _ = watch(edit app, 7)
+  expect press(edit app, down).contains("Truck at (15, 0)") and app.playback is none
 }
