@@ -17,6 +17,8 @@ pub table Tab | key: Char | title: Str {
   park        | '1'       | "Park"
   rig         | '2'       | "Rig"
   path        | '3'       | "Path"
+  report      | '4'       | "Report"
+  help        | '5'       | "Help"
 }
 
 // How many feet or degrees one key press is worth.
@@ -59,6 +61,11 @@ pub fn App.new(plan: Plan) -> App {
 pub fn App.plan(self) -> read Plan { @document.plan.value }
 
 pub fn App.checked(self) -> read Review { @document.checked.value }
+
+pub fn App.open(edit self, tab: Tab) {
+  @tab = tab
+  if tab is :park | :path { @follow_focus() }
+}
 
 pub fn App.show_everything(edit self) { @camera = map.overview(@plan(), @checked()) }
 

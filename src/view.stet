@@ -4,6 +4,7 @@ import extra/tui { Style }
 import ./app { App, Tab }
 import ./controls
 import ./map { Overlay }
+import ./pages
 import ./park_tab
 import ./path_tab
 import ./report
@@ -20,19 +21,23 @@ pub fn show(edit app: App) {
   })
 
   shared_keys(edit app)
-  match app.tab {
-    :park => park_tab.handle_keys(edit app)
-    :rig => rig_tab.handle_keys(edit app)
-    :path => path_tab.handle_keys(edit app)
-  }
-
   tab_bar(app)
-  ui.row(height: :fill, gap: 1, () => {
-    ui.canvas(
-      (edit frame) => map.draw(edit frame, app.plan(), app.checked(), app.camera, overlay(app))
-    )
-    ui.column(width: :fixed(sidebar_width), () => sidebar(app))
-  })
+  match app.tab {
+    :park => {
+      park_tab.handle_keys(edit app)
+      beside_map(app, () => park_tab.show(app))
+    }
+    :rig => {
+      rig_tab.handle_keys(edit app)
+      beside_map(app, () => rig_tab.show(app))
+    }
+    :path => {
+      path_tab.handle_keys(edit app)
+      beside_map(app, () => path_tab.show(app))
+    }
+    :report => pages.show_report(app)
+    :help => pages.show_guide()
+  }
 
   verdict(app)
   help(app)
@@ -41,9 +46,10 @@ pub fn show(edit app: App) {
 
 fn shared_keys(edit app: App) {
   for tab in Tab.all {
-    if controls.typed(tab.key) { app.tab = tab }
+    if controls.typed(tab.key) { app.open(tab) }
   }
 
+  if controls.typed('?') { app.open(:help) }
   if controls.typed('s') { app.step = app.step.next }
   if controls.typed('+') or controls.typed('=') { app.zoom(1.0 / zoom_factor) }
   if controls.typed('-') { app.zoom(zoom_factor) }
@@ -65,12 +71,13 @@ fn tab_bar(app: App) {
   )
 }
 
-fn sidebar(app: App) {
-  match app.tab {
-    :park => park_tab.show(app)
-    :rig => rig_tab.show(app)
-    :path => path_tab.show(app)
-  }
+fn beside_map(app: App, sidebar: fn()) {
+  ui.row(height: :fill, gap: 1, () => {
+    ui.canvas(
+      (edit frame) => map.draw(edit frame, app.plan(), app.checked(), app.camera, overlay(app))
+    )
+    ui.column(width: :fixed(sidebar_width), sidebar)
+  })
 }
 
 fn overlay(app: App) -> Overlay {
@@ -107,13 +114,14 @@ fn help(app: App) {
       :park => park_tab.help(app)
       :rig => rig_tab.help
       :path => path_tab.help(app)
+      :report | :help => pages.help
     })
   } else {
     ui.label(app.notice, style: Style { color: :yellow, bold: true })
   }
 
   if app.save_problem.is_empty() {
-    controls.show_help("s step {brief(app.step.amount)}|+- zoom|z fit|u undo|q quit")
+    controls.show_help("s step {brief(app.step.amount)}|+- zoom|z fit|u undo|? help|q quit")
   } else {
     ui.label(app.save_problem, style: Style { color: :red, bold: true })
   }

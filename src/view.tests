@@ -151,7 +151,7 @@ test "undo takes back a run of one adjustment at once, and redo brings it back" 
 }
 
 const all_keys: List<Text> = [up, down, left, right, "\r", "\t", "\x1b[1;2A", "\x1b[1;2D", "\x1b"]
-  + " 123,[]0efghlmnorstuUxz+-".char_list().map(char => "{char}")
+  + " 12345,[]0efghlmnorstuUxz+-".char_list().map(char => "{char}")
 
 // Random keys mostly undo each other, so each is pressed up to three times.
 test "whatever is typed, the verdict is the plan's, and undo gets the first plan back" (
@@ -209,4 +209,12 @@ test "shortening a move ends the playback" {
   _ = press(edit app, "3f ")
   _ = watch(edit app, 7)
   expect press(edit app, down).contains("Truck at (15, 0)") and app.playback is none
+}
+
+test "the report and the help can be read to their ends" {
+  var app = App(sample.plan())
+  expect press(edit app, "4").contains("THE PLAN PASSES")
+  expect press(edit app, down.repeat(20)).contains("25.2 ft  No. 13's front fence")
+  expect press(edit app, "?{down.repeat(30)}").contains("a rig that has jackknifed")
+  expect app.plan() == sample.plan()
 }

@@ -1,0 +1,73 @@
+// The tabs that are just text to read: the report and the help.
+import extra/term_ui as ui
+import extra/tui { Run, Style }
+import ./app { App }
+import ./raster { Ink }
+import ./report
+
+pub const help = "↑↓ scroll"
+
+const guide = """
+  Draw the park, enter the rig's measurements, and then lay the truck's path.
+  Changes are saved as you go, and the report is printed when you quit.
+
+  Everywhere
+    1 to 5       change tabs           s          step by 5, 1 or 0.1
+    + - z        zoom in, out, to fit  u U        undo, redo
+    Shift-arrow  scroll the map        q          quit
+
+  Park
+    arrows       move the cursor       Tab , .    select another thing
+    l h t f      begin a lane, a home, a tree or a fence at the cursor
+    o            draw the lot again    [ ]        narrower, wider
+    m e          move all of it, an end
+    Enter Esc    put it down, cancel   n x        name it, delete it
+    r            mark it as fixed or removable
+
+  Path
+    f r          add a forward or a reverse move after this one
+    up down      longer, shorter       Tab , .    select another move
+    left right   turn the wheels       0          straighten the wheels
+    g            swap forward and reverse
+    x            delete the move       Space Esc  play or pause, stop
+    On Start, the arrows slide the truck, and [ and ] turn it.
+
+  The map
+  """
+
+const legend: List<(Ink, Text)> = [
+  (:rig, "the rig, at the end of the selected move"),
+  (:current_move, "the truck's track in that move"),
+  (:forward, "its track going forward"),
+  (:reverse, "its track in reverse"),
+  (:lot, "the vacant lot"),
+  (:home, "a fixed home or fence"),
+  (:tree, "a fixed tree"),
+  (:removable, "something removable"),
+  (:take_down, "something that has to come down"),
+  (:hit, "something fixed that's hit, or a rig that has jackknifed"),
+]
+
+pub fn show_report(app: App) {
+  ui.scroll("report", () => paragraphs(report.text(app.plan(), app.checked())))
+}
+
+pub fn show_guide() {
+  ui.scroll("guide", () => {
+    paragraphs(guide)
+    ui.label("  ⢕⢕ ground that the rig sweeps")
+    for (ink, meaning) in legend {
+      ui.styled_text([
+        Run { text: "  ⠶⠶ ", style: Style { color: ink.color } },
+        Run { text: meaning },
+      ])
+    }
+  })
+}
+
+// Lines that aren't indented are headings.
+fn paragraphs(text: Str) {
+  for line in text.lines() {
+    ui.text(line, style: Style { bold: not line.starts_with(" ") })
+  }
+}
