@@ -125,31 +125,35 @@ const dot_bits: [u32; 8] = [0x01, 0x08, 0x02, 0x10, 0x04, 0x20, 0x40, 0x80]
 // Every other dot, so that shading can be told from a line even without color.
 const checkered: u32 = 0x01 | 0x10 | 0x04 | 0x80
 
+// A cell shows its lines if it has any, or else its shading, or else the edge of a lane.
 fn Raster.cell(self, column: Int, row: Int) -> (Char, Style) {
-  var inked: u32 = 0, swept: u32 = 0, swept_count = 0, paved_count = 0, ink = Ink.blank
+  var lines: u32 = 0, swept: u32 = 0, paved: u32 = 0, lane_edge: u32 = 0, ink = Ink.blank
   for index, bit in dot_bits {
     dot = @dots[(row * 4 + index / 2) * @width + column * 2 + index % 2]
-    if dot.ink is not :blank { (inked, ink) = (inked | bit, stronger(ink, dot.ink)) }
-    if dot.is_swept { (swept, swept_count) = (swept | bit, swept_count + 1) }
-    if dot.is_paved { paved_count += 1 }
+    ink = stronger(ink, dot.ink)
+    if dot.ink is :lane { lane_edge |= bit } else if dot.ink is not :blank { lines |= bit }
+    if dot.is_swept { swept |= bit }
+    if dot.is_paved { paved |= bit }
   }
 
-  background = if swept_count >= 4 {
+  is_mostly_swept = swept.count_ones() >= 4
+  background = if is_mostly_swept {
     swept_ground
-  } else if paved_count >= 4 {
+  } else if paved.count_ones() >= 4 {
     pavement
   } else {
     grass
   }
 
-  if Int(ink) > Int(Ink.lane) or swept == 0 {
-    return (braille(inked), Style { color: ink.color, background })
+  (bits, color) = if lines != 0 {
+    (lines, ink.color)
+  } else if swept != 0 {
+    (if is_mostly_swept { swept & checkered } else { swept }, shading)
+  } else {
+    (lane_edge, ink.color)
   }
 
-  (
-    braille(if swept_count >= 4 { swept & checkered } else { swept }),
-    Style { color: shading, background },
-  )
+  (braille(bits), Style { color, background })
 }
 
 fn braille(bits: u32) -> Char {

@@ -35,3 +35,10 @@ test "exactly the dots in a rectangle are shaded" (x1: i8, y1: i8, x2: i8, y2: i
     }
   }
 }
+
+test "a lane's edge doesn't take the color of a line that shares its cell" {
+  var raster = small()
+  raster.plot(vec2(-7.5, 3.5), :lane)
+  raster.plot(vec2(-7.5, 0.5), :forward)
+  expect painted(raster)[0] == "⡀"
+}
