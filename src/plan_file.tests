@@ -1,3 +1,4 @@
+import sim
 import system { FakeDisk, FakeLog }
 import ./sample
 
@@ -42,4 +43,19 @@ test "a file that's misspelled, out of range or unsafe to print is refused" {
   )
   Fs.files["park.json"] = good.replace(from, to).into_bytes()
   expect open("park.json") fails json.Error { .. }
+}
+
+test "however the disk fails, the file holds a whole plan, and a later save works" {
+  plans = [Plan.blank(), sample.plan(), Plan { ..sample.plan(), moves: [] }]
+  var file = open("park.json")
+  file.save("park.json", plans[0])
+  simulate(
+    () => for plan in plans[1..] {
+      file.save("park.json", plan) catch io.Error(_) {}
+    }
+  )
+  expect open("park.json").saved is some(found) and plans.has(found)
+  file.save("park.json", plans[0])
+  Disk.restart(0)
+  expect open("park.json").saved == plans[0]
 }
