@@ -29,8 +29,12 @@ pub fn rolled_at(leg: Leg, tick: Int) -> F64 {
 
 // The gap between the shape and the nearest part of the rig.
 pub fn gap_at(leg: Leg, shape: Shape, tick: Int) -> Gap {
-  footprint = leg.footprint(rolled_at(leg, tick))
-  round_down(footprint.shape(nearest_part(footprint, shape)).gap(shape))
+  var nearest = F64.infinity()
+  for part in leg.footprint(rolled_at(leg, tick)).outline() {
+    nearest = min(nearest, part.gap(shape))
+  }
+
+  round_down(nearest)
 }
 
 pub fn nearest_part(footprint: Footprint, shape: Shape) -> Part {

@@ -25,7 +25,7 @@ pub fn overview(plan: Plan, checked: Review) -> Camera {
   for leg in checked.legs {
     for eighth in 0..=8 {
       footprint = leg.footprint(leg.distance * (F64(eighth) / 8.0))
-      shapes.extend([footprint.home(), footprint.shape(:truck)])
+      shapes.extend(footprint.outline())
     }
   }
 
@@ -75,7 +75,7 @@ fn sweep(edit raster: Raster, leg: Leg, track: Ink) {
     pose = leg.pose(rolled)
     footprint = Footprint(leg.rig, pose)
     var out_of_sight = F64.infinity()
-    for shape in [footprint.home(), footprint.shape(:tongue), footprint.shape(:truck)] {
+    for shape in footprint.outline() {
       raster.shade(shape.grown(stride / 2.0))
       out_of_sight = min(out_of_sight, window.gap(shape))
     }

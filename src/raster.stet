@@ -26,7 +26,7 @@ const pavement: Color = :numbered(237)
 const swept_ground: Color = :numbered(58)
 const shading: Color = :numbered(142)
 
-data Dot { ink: Ink = :blank, is_paved: Bool = false, is_swept: Bool = false }
+data Dot { ink: Ink = :blank, is_paved: Bool = false }
 
 pub type Raster {
   pub readonly width: Size,
@@ -34,6 +34,8 @@ pub type Raster {
   pub readonly feet_per_dot: F64,
   center: Vector,
   dots: List<Dot>,
+  // A bit for each dot. The rig covers the same ground many times over, so it's shaded by words.
+  swept: List<u64>,
 }
 
 // Returns a picture for these cells, which shows at least `span` feet each way.
@@ -42,7 +44,14 @@ pub fn Raster.new(columns: Size, rows: Size, center: Vector, span: Vector) -> Ra
 
   (width, height) = (columns * 2, rows * 4)
   feet_per_dot = max(span.x / F64(width), span.y / F64(height))
-  Raster { width, height, feet_per_dot, center, dots: List.filled(width * height, Dot {}) }
+  Raster {
+    width,
+    height,
+    feet_per_dot,
+    center,
+    dots: List.filled(width * height, Dot {}),
+    swept: List.filled((width * height).ceil_div(64), u64(0)),
+  }
 }
 
 // The ground that's shown.
@@ -56,7 +65,10 @@ pub fn Raster.ground_at(self, x: Int, y: Int) -> Vector {
   @center + vec2(F64(x) - F64(@width - 1) / 2.0, F64(@height - 1) / 2.0 - F64(y)) * @feet_per_dot
 }
 
-pub fn Raster.is_swept(self, x: Size, y: Size) -> Bool { @dots[y * @width + x].is_swept }
+pub fn Raster.is_swept(self, x: Size, y: Size) -> Bool {
+  at = y * @width + x
+  (@swept[at / 64] >> (at % 64)) & 1 == 1
+}
 
 // Returns the column and row of the cell that shows a point, if one does.
 pub fn Raster.cell_of(self, point: Vector) -> (Int, Int)? {
@@ -99,7 +111,13 @@ pub fn Raster.shade(edit self, rectangle: Shape) {
   for y in top..bottom {
     (west, east) = rectangle.cut_at(@ground_at(0, y).y) else continue
     (left, right) = @columns_between(west, east)
-    for x in left..right { @dots[y * @width + x].is_swept = true }
+    var at = y * @width + left
+    end = y * @width + right
+    while at < end {
+      count = min(end - at, 64 - at % 64)
+      @swept[at / 64] |= (u64.max_value() >> (64 - count)) << (at % 64)
+      at += count
+    }
   }
 }
 
@@ -129,10 +147,11 @@ const checkered: u32 = 0x01 | 0x10 | 0x04 | 0x80
 fn Raster.cell(self, column: Int, row: Int) -> (Char, Style) {
   var lines: u32 = 0, swept: u32 = 0, paved: u32 = 0, lane_edge: u32 = 0, ink = Ink.blank
   for index, bit in dot_bits {
-    dot = @dots[(row * 4 + index / 2) * @width + column * 2 + index % 2]
+    (x, y) = (column * 2 + index % 2, row * 4 + index / 2)
+    dot = @dots[y * @width + x]
     ink = stronger(ink, dot.ink)
     if dot.ink is :lane { lane_edge |= bit } else if dot.ink is not :blank { lines |= bit }
-    if dot.is_swept { swept |= bit }
+    if @is_swept(x, y) { swept |= bit }
     if dot.is_paved { paved |= bit }
   }
 

@@ -24,12 +24,21 @@ test "a fence thinner than a dot still shows, and what's outside the picture is 
   expect painted(raster) == ["", "⠉⠉⠉⠉⠉⠉⠉⠉"]
 }
 
-test "exactly the dots in a rectangle are shaded" (x1: i8, y1: i8, x2: i8, y2: i8, width: u8) {
+test "exactly the dots in a rectangle are shaded" (
+  x1: i8,
+  y1: i8,
+  x2: i8,
+  y2: i8,
+  width: u8,
+  is_large: Bool,
+) {
   shape = rectangle(vec2(F64(x1), F64(y1)) / 8.0, vec2(F64(x2), F64(y2)) / 8.0, F64(width) / 16.0)
-  var raster = small()
+
+  // The larger picture's rows are longer than a word, and don't begin at one.
+  var raster = if is_large { Raster(75, 9, vec2(0.0, 0.0), vec2(32.0, 8.0)) } else { small() }
   raster.shade(shape)
-  for y in 0..8 {
-    for x in 0..16 {
+  for y in 0..raster.height {
+    for x in 0..raster.width {
       outside = shape.signed_distance(raster.ground_at(x, y))
       if outside.abs() > 1e-9 { expect raster.is_swept(x, y) == (outside < 0.0) }
     }

@@ -56,6 +56,9 @@ pub fn Footprint.home(self) -> Shape {
   @span(@home_axis, front - F64(@rig.home_length), front, F64(@rig.home_width))
 }
 
+// All of the rig, in as few shapes as it takes.
+pub fn Footprint.outline(self) -> [Shape; 3] { [@home(), @shape(:tongue), @shape(:truck)] }
+
 // A rectangle whose ends are these distances ahead of the hitch.
 fn Footprint.span(self, axis: Vector, back: F64, front: F64, width: F64) -> Shape {
   Shape {
