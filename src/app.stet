@@ -31,6 +31,7 @@ pub table Step | amount: Tenths | next: Step {
 pub data App {
   document: Document,
   camera: Camera,
+  map_cache: map.Cache = map.Cache.new(),
   tab: Tab,
   step: Step = :coarse,
   cursor: Point,

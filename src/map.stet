@@ -1,6 +1,7 @@
 // Draws the park, the path and the ground that the rig sweeps.
 import extra/tui { Frame, Style, display_width }
 import ./camera { Camera }
+import ./document { Document }
 import ./geometry { Shape, Vector }
 import ./park { Obstacle }
 import ./plan { Plan }
@@ -32,7 +33,33 @@ pub fn overview(plan: Plan, checked: Review) -> Camera {
   Camera.around(shapes)
 }
 
-pub fn draw(edit frame: Frame, plan: Plan, checked: Review, camera: Camera, overlay: Overlay) {
+// The last map that was drawn, with all that it depends on. The view runs several times for each
+// key, and a close-up takes a while to shade.
+pub type Cache { last: Frozen<Picture>? = none }
+
+data Picture { plan: Frozen<Plan>, camera: Camera, overlay: Overlay, frame: Frame }
+
+pub fn Cache.new() -> Cache { Cache {} }
+
+pub fn Cache.draw(
+  edit self,
+  edit frame: Frame,
+  document: Document,
+  camera: Camera,
+  overlay: Overlay,
+) {
+  if @last is some(last)
+      and (last.frame.columns, last.frame.rows) == (frame.columns, frame.rows)
+      and (last.camera, last.overlay) == (camera, overlay)
+      and last.plan.value == document.plan.value {
+    return frame.put_frame(0, 0, last.frame)
+  }
+
+  draw(edit frame, document.plan.value, document.checked.value, camera, overlay)
+  @last = Frozen.of(Picture { plan: document.plan, camera, overlay, frame })
+}
+
+fn draw(edit frame: Frame, plan: Plan, checked: Review, camera: Camera, overlay: Overlay) {
   if frame.columns == 0 or frame.rows == 0 { return }
   var raster = Raster(frame.columns, frame.rows, camera.center, camera.span)
   for lane in plan.park.lanes { raster.draw(lane.round_ended(), :lane) }

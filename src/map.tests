@@ -55,3 +55,23 @@ test "the map has names and a scale, and shows a hit in its own color" {
   plan.rig.home_width = 22
   expect uses(picture(plan), :hit)
 }
+
+test "the cache draws again when the plan, the camera, the overlay or the size changes" {
+  var document = Document(sample.plan()), cache = Cache.new(), frame = Frame.new((60, 20))
+  var camera = overview(sample.plan(), document.checked.value)
+  var overlay = Overlay { move: 1, rolled: 0.0 }
+  cache.draw(edit frame, document, camera, overlay)
+  var size = (60, 20)
+  match each(0..5) {
+    0 => document.change(Plan { ..sample.plan(), rig: Rig { home_width: 30 } })
+    1 => camera.scroll(1, 0)
+    2 => overlay.rolled = 20.0
+    3 => size = (60, 25)
+    else => {}
+  }
+
+  var cached = Frame.new(size), fresh = Frame.new(size)
+  cache.draw(edit cached, document, camera, overlay)
+  draw(edit fresh, document.plan.value, document.checked.value, camera, overlay)
+  expect cached.runs() == fresh.runs()
+}

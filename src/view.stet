@@ -25,15 +25,15 @@ pub fn show(edit app: App) {
   match app.tab {
     :park => {
       park_tab.handle_keys(edit app)
-      beside_map(app, () => park_tab.show(app))
+      beside_map(edit app, shown => park_tab.show(shown))
     }
     :rig => {
       rig_tab.handle_keys(edit app)
-      beside_map(app, () => rig_tab.show(app))
+      beside_map(edit app, shown => rig_tab.show(shown))
     }
     :path => {
       path_tab.handle_keys(edit app)
-      beside_map(app, () => path_tab.show(app))
+      beside_map(edit app, shown => path_tab.show(shown))
     }
     :report => pages.show_report(app)
     :help => pages.show_guide()
@@ -71,12 +71,12 @@ fn tab_bar(app: App) {
   )
 }
 
-fn beside_map(app: App, sidebar: fn()) {
+fn beside_map(edit app: App, sidebar: fn(App)) {
   ui.row(height: :fill, gap: 1, () => {
     ui.canvas(
-      (edit frame) => map.draw(edit frame, app.plan(), app.checked(), app.camera, overlay(app))
+      (edit frame) => app.map_cache.draw(edit frame, app.document, app.camera, overlay(app))
     )
-    ui.column(width: :fixed(sidebar_width), sidebar)
+    ui.column(width: :fixed(sidebar_width), () => sidebar(app))
   })
 }
 

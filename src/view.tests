@@ -167,6 +167,8 @@ test "whatever is typed, the verdict is the plan's, and undo gets the first plan
 
   screen = press(edit app, "\x1b")
   expect screen.contains(" PASSES ") == review(app.plan()).passes()
+  var uncached = App { ..app, map_cache: map.Cache.new() }
+  expect press(edit uncached, "") == screen
   expect screen.contains(" FAILS ") != review(app.plan()).passes()
   while app.document.undo() {}
   expect app.plan() == first
