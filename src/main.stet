@@ -92,8 +92,9 @@ fn run_on_screen(path: Path, edit state: State) -> ui.Ending {
 // A save that fails is tried again, and the screen says so until one works.
 fn autosave(path: Path, edit state: State) {
   plan = state.app.document.plan
-  if not state.file.holds(plan.value) and ui.every("save", save_interval) {
+  if state.file.holds(plan.value) {
     state.app.save_problem.clear()
+  } else if ui.every("save", save_interval) {
     state.file.save(path, plan.value) catch e { state.app.save_problem = "NOT SAVED: {e}" }
   }
 }

@@ -10,6 +10,7 @@ import ./rig
 import ./review { review }
 
 const right = "\x1b[C"
+const leave_full_screen = "\x1b[?1049l"
 
 // The keys that lengthen the home by 5 ft.
 const lengthen = "2{right}"
@@ -72,6 +73,18 @@ test "Ctrl-C, SIGTERM and a hangup save the last change" with scenarios {
     }
 
     expect saved_plan().rig.home_length == 81
+    expect app.terminal_output().contains(leave_full_screen)
+  })
+}
+
+test "the warning that a change isn't saved goes once the change is undone" with scenarios {
+  scenarios.run(main, autostart: false, () => {
+    write_file("park.json", json.encode(Plan.blank()))
+    app = start("park.json")
+    write_file("park.json", "shopping list")
+    press(app, lengthen, "NOT SAVED")
+    press(app, "u", "q quit")
+    expect read_file("park.json") == "shopping list"
   })
 }
 
