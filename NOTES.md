@@ -14,6 +14,23 @@ SPEC.md is silent on these. Each says what the program does today.
 2. A plan never passes if the hitch bends past its limit, going forward or in reverse.
 3. Everything removable that gets touched is listed to take down exactly once, and nothing else is.
 4. A plan that can be driven, hits nothing fixed and ends on the lot does pass.
-5. All the ground that the rig sweeps is shaded, and no gap is printed larger than it is.
+5. All the ground that the rig sweeps is shaded, and no final gap is printed larger than it is.
 6. The verdict that I see is for the plan that I see.
 7. My drawing isn't lost, and a file that holds something else is never written over.
+
+## Other rules
+- Distances are in feet and headings are compass headings, each kept to a tenth. A position is feet east and north.
+- The truck's place is the middle of its rear axle. The home starts straight behind it, and what it stands on at the start counts as touched.
+- Left and right are how the front wheels are turned, in reverse too. A move keeps its steering angle, so changing the wheelbase changes its arc.
+- The hitch and the steering may reach their limits exactly. The hitch limit is all that keeps the truck from its own home.
+- Tracing goes on past a hit or a jackknife, so that everything in the way is listed.
+- The tongue counts as a rectangle 6 ft wide, or as wide as the home if that's less.
+- A new fence is removable, and a new home or tree is fixed. A tree that's drawn with a length is a hedge.
+- Each thing that's drawn is one obstacle, so a fence comes down whole. Draw it in sections to take down less.
+- A close call is a miss by under 3 ft. It's measured at the checked points, so the true gap may be up to 0.05 ft less.
+- A final gap is from the home's walls, without the tongue or the truck, and is rounded down. A neighbor is anything within 30 ft, and the nearest home however far it is.
+- A coordinate is within 100,000 ft of the origin, a move is 0.1 ft to a mile long and steers 55° at most, and a thing is 0.1 to 1,000 ft wide. src/rig.stet has the rig's ranges. A key that would pass one is refused with a notice, and a file that does is refused whole.
+- A measurement that a file's rig leaves out takes its default, which the Rig tab shows.
+- A change is saved within about half a second, and again on the way out. Something that's held and not yet put down isn't saved, and nor is the undo history.
+- If the file can't be written, or something else has changed it, the screen says NOT SAVED. On the way out the plan is then printed as JSON, and the exit code is 2.
+- Ctrl-C saves and exits with 130, with no report. `--sample` is refused for a file that exists.
