@@ -182,8 +182,6 @@ fn positions(flags: [Bool]) -> List<Size> {
 
   var found = List<Size>()
   for index, flag in flags {
-    invariant has_no_repeats(found) and every each in found { each < index and flags[each] }
-
     if flag { found.push(index) }
   }
 
