@@ -1,7 +1,9 @@
 import vectors { vec2 }
-import ./geometry { Vector, capsule, rectangle }
-import ./model
+import ./geometry { Vector, capsule }
+import ./model { Stray }
+import ./park { Kind, Obstacle, Strip }
 import ./path { Move, Start }
+import ./plain
 import ./rig { Rig }
 import ./route { follow }
 import ./units { Point }
@@ -37,31 +39,31 @@ test "in a left turn, the rear overhang swings out to the right" {
   expect found.gap == 0 and nearest_part(footprint, beside_the_tail) is :overhang
 }
 
-type Offset = Int where -300 <= it <= 300
-
-// A post or a fence near a corner of the home, at some point of its path.
-data Stray {
-  when: u16,
-  corner: u8,
-  x: Offset,
-  y: Offset,
-  is_fence: Bool,
-  run: Offset,
-  rise: Offset,
-}
-
-fn Stray.shape(self, snapshots: [model.Snapshot]) -> Shape {
-  corner = snapshots[Int(@when) * 97 % snapshots.size].home.corners()[@corner % 4]
-  at = corner + vec2(F64(@x), F64(@y)) / 50.0
-  if @is_fence { rectangle(at, at + vec2(F64(@run), F64(@rise)) / 5.0, 0.1) } else { post(at) }
+test "the gap is the plain model's, for each kind of thing all around a bent rig" {
+  (kind, run) = (each(Kind.all), each(0.0, 4.0))
+  (rig, moves) = (Rig { tongue: 12 }, [Move { gear: :forward, distance: 30, steering: 25 }])
+  leg = follow(rig, origin, moves)[1]
+  snapshot = model.drive(rig, origin, moves).last() else panic("there's a start")
+  for x in -80..50 by 3 {
+    for y in -20..40 by 3 {
+      from = model.nearest_point(vec2(F64(x), F64(y)))
+      to = model.nearest_point(vec2(F64(x) + run, F64(y) - run))
+      strip = Strip { from, to, width: 2 }
+      obstacle = Obstacle { name: "Thing", kind, strip, is_removable: false }
+      expected = snapshot.gap(plain.obstacle(obstacle))
+      found = F64(gap_at(leg, obstacle.shape(), last_tick(leg))) / 10.0
+      expect expected - 0.101 <= found <= expected + 0.001
+    }
+  }
 }
 
 test "the nearest approach is the plain model's" (rig: Rig, any_moves: List<Move>, stray: Stray) {
   moves = model.comparable_moves(rig, any_moves)
   snapshots = model.drive(rig, origin, moves)
-  shape = stray.shape(snapshots)
-  expected = snapshots.map(each => each.gap(shape)).min_by(gap => gap) else panic("there's a start")
-  found = F64(nearest_approach(follow(rig, origin, moves), shape, 1000)?.gap else 1000) / 10.0
+  obstacle = stray.along(snapshots)
+  expected = model.least_gap(snapshots, plain.obstacle(obstacle))
+  nearest = nearest_approach(follow(rig, origin, moves), obstacle.shape(), 1000)
+  found = F64(nearest?.gap else 1000) / 10.0
 
   // The gap is rounded down, and each side may look a little before or after the nearest point.
   expect expected - 0.3 <= found <= expected + 0.06
@@ -69,7 +71,7 @@ test "the nearest approach is the plain model's" (rig: Rig, any_moves: List<Move
 
 test "the gap is gradual" (rig: Rig, any_moves: List<Move>, stray: Stray) {
   moves = model.comparable_moves(rig, any_moves.first_items(3))
-  shape = stray.shape(model.drive(rig, origin, moves))
+  shape = stray.along(model.drive(rig, origin, moves)).shape()
   for leg in follow(rig, origin, moves) {
     expect rolled_at(leg, last_tick(leg)).is_near(leg.distance, 1e-9)
     for tick in 0..last_tick(leg) {

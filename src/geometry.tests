@@ -1,3 +1,5 @@
+import ./plain { Patch }
+
 const home = rectangle(vec2(0.0, 0.0), vec2(60.0, 0.0), 16.0)
 
 fn line(x1: F64, y1: F64, x2: F64, y2: F64) -> Shape { rectangle(vec2(x1, y1), vec2(x2, y2), 0.0) }
@@ -53,4 +55,20 @@ test "a gap is the least distance from a point of either outline" (first: Sketch
   (a, b) = (first.shape(), second.shape())
   sampled = min(sampled_gap(a, b), sampled_gap(b, a))
   expect sampled - 0.05 <= a.gap(b) <= sampled + 1e-9
+}
+
+fn Sketch.patch(self) -> Patch {
+  (from, to) = (vec2(F64(@x1), F64(@y1)), vec2(F64(@x2), F64(@y2)))
+  width = F64(@width.abs())
+  if @is_round {
+    Patch { corners: [to, from, from, to], rim: width / 2.0 }
+  } else {
+    plain.box(from, to, width)
+  }
+}
+
+test "a gap and an overreach are those of plain geometry" (first: Sketch, second: Sketch) {
+  (a, b) = (first.shape(), second.shape())
+  expect a.gap(b).is_near(first.patch().gap(second.patch()), 1e-9)
+  expect a.overreach(b).is_near(first.patch().overreach(second.patch()), 1e-9)
 }

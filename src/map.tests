@@ -25,8 +25,8 @@ test "ground is shaded if the plain model sweeps it, and not if it stays clear" 
       point = raster.ground_at(x, y)
       var outside = F64.infinity()
       for each in snapshots {
-        for shape in [each.home, each.tongue, each.truck] {
-          outside = min(outside, shape.signed_distance(point))
+        for patch in [each.home, each.tongue, each.truck] {
+          outside = min(outside, patch.signed_distance(point))
         }
       }
 

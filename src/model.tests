@@ -1,23 +1,35 @@
-// A slow, plain model of towing for tests to compare with, which shares none of the tracing. The
-// truck creeps along, and after each step the home's axles are pulled straight toward the hitch.
+// A slow, plain model of towing for tests to compare with, which shares none of the tracing or the
+// shapes. The truck creeps along, and after each step the home's axles are pulled straight toward
+// the hitch.
 import vectors { vec2 }
-import ./geometry { Shape, Vector, rectangle }
+import ./park { Kind, Obstacle, Strip }
 import ./path { Move, Start }
+import ./plain { Patch, Spot, box }
 import ./rig { Rig }
-import ./units { Tenths }
+import ./units { Point, Tenths }
 
 const steps_per_tenth = 10
 
-pub data Snapshot { move: Size, truck: Shape, tongue: Shape, home: Shape, hitch_degrees: F64 }
+pub data Snapshot { move: Size, truck: Patch, tongue: Patch, home: Patch, hitch_degrees: F64 }
 
-pub fn Snapshot.gap(self, shape: Shape) -> F64 {
-  min(@home.gap(shape), min(@truck.gap(shape), @tongue.gap(shape)))
+pub fn Snapshot.gap(self, patch: Patch) -> F64 {
+  min(@home.gap(patch), min(@truck.gap(patch), @tongue.gap(patch)))
+}
+
+pub fn least_gap(snapshots: [Snapshot], patch: Patch) -> F64 {
+  var least = F64.infinity()
+  for each in snapshots {
+    least = min(least, each.gap(patch))
+    if least == 0.0 { break }
+  }
+
+  least
 }
 
 // Returns the rig at the start, and after every tenth of a foot.
 pub fn drive(rig: Rig, start: Start, moves: [Move]) -> List<Snapshot> {
   towed = F64(rig.tongue + rig.home_length - rig.overhang)
-  var axle = start.at.vector(), heading = (90.0 - F64(start.heading)).to_radians()
+  var axle = plain.spot(start.at), heading = (90.0 - F64(start.heading)).to_radians()
   var hitch = axle - facing(heading) * F64(rig.tail)
   var wheels = hitch - facing(heading) * towed
   var snapshots: List<Snapshot> = [snapshot(rig, 0, hitch, facing(heading), facing(heading))]
@@ -44,16 +56,16 @@ pub fn drive(rig: Rig, start: Start, moves: [Move]) -> List<Snapshot> {
   snapshots
 }
 
-fn facing(angle: F64) -> Vector { vec2(angle.cos(), angle.sin()) }
+fn facing(angle: F64) -> Spot { vec2(angle.cos(), angle.sin()) }
 
-fn snapshot(rig: Rig, move: Size, hitch: Vector, truck: Vector, home: Vector) -> Snapshot {
+fn snapshot(rig: Rig, move: Size, hitch: Spot, truck: Spot, home: Spot) -> Snapshot {
   bumper = hitch + truck * F64(rig.tail + rig.wheelbase + rig.nose)
   front_wall = hitch - home * F64(rig.tongue)
   Snapshot {
     move,
-    truck: rectangle(hitch, bumper, F64(rig.truck_width)),
-    tongue: rectangle(front_wall, hitch, min(6.0, F64(rig.home_width))),
-    home: rectangle(front_wall - home * F64(rig.home_length), front_wall, F64(rig.home_width)),
+    truck: box(hitch, bumper, F64(rig.truck_width)),
+    tongue: box(front_wall, hitch, min(6.0, F64(rig.home_width))),
+    home: box(front_wall - home * F64(rig.home_length), front_wall, F64(rig.home_width)),
     hitch_degrees: home.cross(truck).atan2(home.dot(truck)).to_degrees().abs(),
   }
 }
@@ -66,4 +78,41 @@ pub fn comparable_moves(rig: Rig, moves: [Move]) -> List<Move> {
     longest = if move.gear is :forward { towed * 2 } else { towed / 2 }
     Move { ..move, distance: Tenths.units(1 + move.distance.units % longest) }
   })
+}
+
+type Offset = Int where -300 <= it <= 300
+
+// An obstacle that begins near a corner of the rig, where a wrong shape would show.
+pub data Stray {
+  kind: Kind,
+  is_removable: Bool,
+  when: u16,
+  corner: u8,
+  x: Offset,
+  y: Offset,
+  has_length: Bool,
+  run: Offset,
+  rise: Offset,
+  width: u8,
+}
+
+// Puts it beside the rig at some point of its path.
+pub fn Stray.along(self, snapshots: [Snapshot]) -> Obstacle {
+  @beside(snapshots[Int(@when) * 97 % snapshots.size])
+}
+
+pub fn Stray.beside(self, rig: Snapshot) -> Obstacle {
+  corner = [rig.home, rig.tongue, rig.truck][@corner / 4 % 3].corners[@corner % 4]
+  from = corner + vec2(F64(@x), F64(@y)) / 50.0
+  to = if @has_length { from + vec2(F64(@run), F64(@rise)) / 5.0 } else { from }
+  width = Tenths.units(1 + Int(@width) / 4)
+  strip = Strip { from: nearest_point(from), to: nearest_point(to), width }
+  Obstacle { name: "Stray", kind: @kind, strip, is_removable: @is_removable }
+}
+
+pub fn nearest_point(spot: Spot) -> Point {
+  Point {
+    x: Tenths.from_float(spot.x, :half_even) else panic("it's on the map"),
+    y: Tenths.from_float(spot.y, :half_even) else panic("it's on the map"),
+  }
 }

@@ -1,6 +1,7 @@
 import ./model
 import ./park { Kind, Park, Strip }
 import ./path { Move }
+import ./plain
 import ./rig { Rig }
 import ./units { Coordinate, Point, Tenths }
 
@@ -96,11 +97,11 @@ test "the verdict agrees with the plain model" (
   snapshots = model.drive(rig, plan.start, moves)
   for index, obstacle in plan.park.obstacles {
     listed = if obstacle.is_removable { checked.take_down } else { checked.hits }
-    shape = obstacle.shape()
-    if snapshots.any(each => each.gap(shape) < 0.04) {
+    gap = model.least_gap(snapshots, plain.obstacle(obstacle))
+    if gap < 0.04 {
       expect listed.count(each => each == index) == 1
       expect obstacle.is_removable or not checked.passes()
-    } else if snapshots.all(each => each.gap(shape) > 0.3) {
+    } else if gap > 0.3 {
       expect not listed.has(index)
     }
   }

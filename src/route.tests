@@ -49,10 +49,10 @@ test "backing along the same arc undoes a move" {
   expect pose.axle.length() < 1e-9 and pose.hitch_angle.abs() < 1e-8
 }
 
-fn farthest_corner(a: Shape, b: Shape) -> F64 {
+fn farthest_corner(shape: Shape, corners: [Vector; 4]) -> F64 {
   var farthest = 0.0
-  for index, corner in a.corners() {
-    farthest = max(farthest, (corner - b.corners()[index]).length())
+  for index, corner in shape.corners() {
+    farthest = max(farthest, (corner - corners[index]).length())
   }
 
   farthest
@@ -64,9 +64,16 @@ test "each move ends where the plain model does" (rig: Rig, start: Start, any_mo
   for index, leg in follow(rig, start, moves) {
     expected = snapshots.last_where(each => each.move == index) else panic("every move has one")
     footprint = leg.footprint(leg.distance)
-    expect farthest_corner(footprint.shape(:truck), expected.truck) < 0.005
-    expect farthest_corner(footprint.shape(:tongue), expected.tongue) < 0.005
-    expect farthest_corner(footprint.home(), expected.home) < 0.005
+    expect farthest_corner(footprint.shape(:truck), expected.truck.corners) < 0.005
+    expect farthest_corner(footprint.shape(:tongue), expected.tongue.corners) < 0.005
+    expect farthest_corner(footprint.home(), expected.home.corners) < 0.005
+
+    // The body and the overhang meet at the axles, and make up the home.
+    [front_left, back_left, back_right, front_right] = expected.home.corners
+    share = F64(rig.overhang) / F64(rig.home_length)
+    (left, right) = (back_left.mix(front_left, share), back_right.mix(front_right, share))
+    expect farthest_corner(footprint.shape(:body), [front_left, left, right, front_right]) < 0.005
+    expect farthest_corner(footprint.shape(:overhang), [left, back_left, back_right, right]) < 0.005
   }
 }
 
@@ -76,7 +83,8 @@ test "no corner outruns the top speed" (rig: Rig, moves: List<Move>) {
     for at in 0..256 {
       (before, after) = (leg.footprint(F64(at) * step), leg.footprint(F64(at + 1) * step))
       for part in Part.all {
-        expect farthest_corner(before.shape(part), after.shape(part)) <= step * leg.top_speed()
+        moved = farthest_corner(before.shape(part), after.shape(part).corners())
+        expect moved <= step * leg.top_speed()
       }
     }
   }
