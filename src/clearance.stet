@@ -11,6 +11,9 @@ import ./units { Tenths }
 pub type Gap = Size
 
 pub fn round_down(feet: F64) -> Gap {
+  claim if feet <= 0.099_999 { result == 0 }
+  claim if result == 0 { feet < 0.1 }
+
   // The millionth keeps a rounding error from turning 5.0 into 4.9.
   (feet * 10.0 + 1e-6).floor().to_int(0, Gap.largest()) else panic("a distance is finite")
 }
@@ -29,12 +32,19 @@ pub fn rolled_at(leg: Leg, tick: Int) -> F64 {
 
 // The gap between the shape and the nearest part of the rig.
 pub fn gap_at(leg: Leg, shape: Shape, tick: Int) -> Gap {
-  var nearest = F64.infinity()
-  for part in leg.footprint(rolled_at(leg, tick)).outline() {
-    nearest = min(nearest, part.gap(shape))
+  spec footprint = leg.footprint(rolled_at(leg, tick))
+
+  // If any part of the rig is under a tenth of a foot away, that's a touch.
+  claim every part: Part {
+    if footprint.whole(part).gap(shape) <= 0.099_999 { result == 0 }
   }
 
-  round_down(nearest)
+  // Nothing else is.
+  claim if result == 0 {
+    any part: Part { footprint.whole(part).gap(shape) < 0.1 }
+  }
+
+  round_down(leg.footprint(rolled_at(leg, tick)).gap(shape))
 }
 
 pub fn nearest_part(footprint: Footprint, shape: Shape) -> Part {

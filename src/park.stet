@@ -37,6 +37,16 @@ fn is_name(text: Str) -> Bool {
 pub data Obstacle { name: Name, kind: Kind, strip: Strip, is_removable: Bool }
 
 pub fn Kind.shape(self, strip: Strip) -> Shape {
+  // It has all of its width. A tree or a hedge is round at both ends, and the rest are square.
+  spec half = F64(strip.width) / 2.0
+  claim (result.radius, result.half_width) == if self is :tree { (half, 0.0) } else { (0.0, half) }
+
+  // It runs the whole way from one end of its line to the other.
+  spec from = strip.from.vector()
+  spec to = strip.to.vector()
+  claim identical(result.center, from.mix(to, 0.5))
+  claim identical(result.half_length, (to - from).length() / 2.0)
+
   match self {
     :home | :fence => strip.square_ended()
     :tree => strip.round_ended()

@@ -35,18 +35,33 @@ test "a removable fence that's crossed three times is listed once, and so is its
 }
 
 test "a tree that only the rear overhang reaches fails the plan" {
-  tree = Obstacle {
-    name: "Oak",
-    kind: :tree,
-    strip: strip(-66, -9, -66, -9, 1),
-    is_removable: false,
-  }
-
-  plan = plan_of([Move { gear: :forward, distance: 35, steering: 25 }], [tree])
+  plan = plan_of(
+    [Move { gear: :forward, distance: 35, steering: 25 }],
+    [tree(strip(-66, -9, -66, -9, 1))],
+  )
   expect review(plan).hits == [0]
 
   // With the same axles and nothing behind them, it's clear.
   expect review(Plan { ..plan, rig: Rig { home_length: 52, overhang: 0 } }).passes()
+}
+
+fn tree(line: Strip) -> Obstacle {
+  Obstacle { name: "Oak", kind: :tree, strip: line, is_removable: false }
+}
+
+test "a post that only the tongue reaches is hit, or has to come down" {
+  // The tongue runs from 3 to 15 ft behind the truck's axle, and 3 ft to each side.
+  post = Obstacle { ..tree(strip(-9, 3, -9, 3, 0.2)), is_removable: each(false, true) }
+  checked = review(Plan { ..plan_of([], [post]), rig: Rig { tongue: 12 } })
+  expect checked.passes() == post.is_removable and checked.hits + checked.take_down == [0]
+}
+
+test "a hedge reaches past its ends by half its width, and a home or a fence doesn't" {
+  // The home's side passes 2 ft from the end of this line.
+  kind = each(Kind.all)
+  checked = review(plan_of([ahead], [Obstacle { ..tree(strip(100, 10, 100, 40, 6)), kind }]))
+  expect checked.passes() == (kind is not :tree)
+  expect checked.approaches[0]?.gap == if kind is :tree { 0 } else { 20 }
 }
 
 test "a jackknife fails the plan, even if the rig is straight again by the end" {

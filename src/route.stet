@@ -52,12 +52,36 @@ pub fn Footprint.shape(self, part: Part) -> Shape {
 
 // The whole home, which is the body and the overhang.
 pub fn Footprint.home(self) -> Shape {
+  claim (result.half_length * 2.0 - F64(@rig.home_length)).abs() <= 1e-9
+  claim result.half_width == F64(@rig.home_width) / 2.0
+
   front = -F64(@rig.tongue)
   @span(@home_axis, front - F64(@rig.home_length), front, F64(@rig.home_width))
 }
 
 // All of the rig, in as few shapes as it takes.
-pub fn Footprint.outline(self) -> [Shape; 3] { [@home(), @shape(:tongue), @shape(:truck)] }
+pub fn Footprint.outline(self) -> [Shape; 3] {
+  claim every part: Part {
+    any shape in result { identical(shape, @whole(part)) }
+  }
+
+  [@home(), @shape(:tongue), @shape(:truck)]
+}
+
+// The rigid piece of the rig that a part belongs to.
+pub spec fn Footprint.whole(self, part: Part) -> Shape {
+  if part is :body | :overhang { @home() } else { @shape(part) }
+}
+
+// The distance from the nearest part of the rig to the shape.
+pub fn Footprint.gap(self, shape: Shape) -> F64 {
+  claim every part: Part { not (@whole(part).gap(shape) < result) }
+  claim result.is_nan() or any part: Part { @whole(part).gap(shape) == result }
+
+  var nearest = F64.infinity()
+  for piece in @outline() { nearest = min(nearest, piece.gap(shape)) }
+  nearest
+}
 
 // A rectangle whose ends are these distances ahead of the hitch.
 fn Footprint.span(self, axis: Vector, back: F64, front: F64, width: F64) -> Shape {
@@ -86,7 +110,10 @@ pub type Leg {
 
 // Returns a leg for each move, after one of no length for the start. So leg n is move n.
 pub fn follow(rig: Rig, start: Start, moves: [Move]) -> List<Leg> {
+  // The whole of each move is traced, with this rig, in its gear and at its steering angle.
   claim result.size == moves.size + 1
+  claim every leg in result { leg.rig == rig }
+  claim every index, move in moves { traces(result[index + 1], move) }
 
   var pose = Pose {
     axle: start.at.vector(),
@@ -107,6 +134,12 @@ pub fn follow(rig: Rig, start: Start, moves: [Move]) -> List<Leg> {
   }
 
   legs
+}
+
+spec fn traces(leg: Leg, move: Move) -> Bool {
+  identical(leg.distance, F64(move.distance))
+    and leg.sign == (if move.gear is :forward { 1.0 } else { -1.0 })
+    and identical(leg.curvature, leg.rig.curvature(move.steering))
 }
 
 fn Leg.new(rig: Rig, from: Pose, distance: F64, sign: F64, curvature: F64) -> Leg {
