@@ -83,6 +83,13 @@ pub fn nearest_approach(legs: [Leg], shape: Shape, limit: Gap) -> Approach? {
     if is_gradual(leg, shape) { keeps_away(leg, shape, result?.gap else limit) }
   }
 
+  // No earlier move comes as near.
+  claim if result is some(found) {
+    every move in 0..found.move {
+      if is_gradual(legs[move], shape) { keeps_away(legs[move], shape, found.gap + 1) }
+    }
+  }
+
   var nearest: Approach? = none
   for move, leg in legs {
     if nearest_in_leg(leg, shape, nearest?.gap else limit) is some((tick, gap)) {

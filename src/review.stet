@@ -6,6 +6,7 @@ import ./geometry { Shape }
 import ./park { Obstacle }
 import ./plan { Plan }
 import ./route { Leg, follow }
+import ./units { Tenths }
 
 // Passing nearer than 3 ft is worth a warning.
 const close_call: Gap = 30
@@ -53,6 +54,28 @@ spec fn moves_gradually(legs: [Leg], obstacles: [Obstacle]) -> Bool {
   }
 }
 
+spec fn is_first_touch(approach: Approach?, legs: [Leg], obstacle: Obstacle) -> Bool {
+  approach is some(touch)
+    and touch.move < legs.size
+    and not keeps_away(legs[touch.move], obstacle.shape(), 1)
+    and every move in 0..touch.move { keeps_away(legs[move], obstacle.shape(), 1) }
+}
+
+// The hitch is within the limit as the leg begins, and as it ends.
+spec fn ends_are_within(leg: Leg, limit: Tenths) -> Bool {
+  leg.pose(0.0).hitch_angle.abs().to_degrees() <= F64(limit)
+    and leg.pose(leg.distance).hitch_angle.abs().to_degrees() <= F64(limit)
+}
+
+spec fn can_be_driven(plan: Plan, legs: [Leg]) -> Bool {
+  legs.all(leg => ends_are_within(leg, plan.rig.hitch_limit))
+    and plan.moves.all(move => -plan.rig.steering_lock <= move.steering <= plan.rig.steering_lock)
+}
+
+spec fn touches_nothing_fixed(legs: [Leg], obstacles: [Obstacle]) -> Bool {
+  every obstacle in obstacles { obstacle.is_removable or not touches(legs, obstacle) }
+}
+
 spec fn has_no_repeats(list: [Size]) -> Bool {
   every i in 0..list.size {
     every j in 0..i { list[j] != list[i] }
@@ -84,17 +107,46 @@ pub fn review(plan: Plan) -> Review {
     }
   }
 
+  // Nothing is touched before the move that it has to come down for.
+  claim result.approaches.size == obstacles.size
+  claim if moves_gradually(result.legs, obstacles) {
+    every index in result.take_down {
+      is_first_touch(result.approaches[index], result.legs, obstacles[index])
+    }
+  }
+
   // A plan that passes keeps within the hitch's limit and the steering lock.
   claim if result.passes() {
-    every leg in result.legs {
-      leg.pose(0.0).hitch_angle.abs().to_degrees() <= F64(plan.rig.hitch_limit)
-        and leg.end().hitch_angle.abs().to_degrees() <= F64(plan.rig.hitch_limit)
-    }
+    every leg in result.legs { ends_are_within(leg, plan.rig.hitch_limit) }
   }
 
   claim if result.passes() {
     every move in plan.moves {
       -plan.rig.steering_lock <= move.steering <= plan.rig.steering_lock
+    }
+  }
+
+  // A plan that passes leaves no corner of the home outside its lot.
+  spec lot = plan.park.lot.square_ended()
+  spec last = result.legs[plan.moves.size]
+  spec home = last.footprint(last.distance).home()
+  claim if result.passes() {
+    every corner in home.corners() { not (lot.distance_to(corner) > 1e-6) }
+  }
+
+  // A plan that can be driven, touches nothing fixed and ends on the lot does pass.
+  claim if can_be_driven(plan, result.legs)
+      and touches_nothing_fixed(result.legs, obstacles)
+      and lot.overreach(home) <= 1e-6 {
+    result.passes()
+  } by {
+    prove if result.hits.size > 0 { touches(result.legs, obstacles[result.hits[0]]) }
+    prove if result.jackknifes.size > 0 {
+      not ends_are_within(result.legs[result.jackknifes[0]], plan.rig.hitch_limit)
+    }
+
+    prove if result.oversteered.size > 0 {
+      plan.moves[result.oversteered[0]].steering.abs() > plan.rig.steering_lock
     }
   }
 
@@ -142,6 +194,12 @@ fn approaches_to(legs: [Leg], obstacles: [Obstacle]) -> List<Approach?> {
   claim if moves_gradually(legs, obstacles) {
     every index, obstacle in obstacles {
       if touches(legs, obstacle) { is_touch(result[index]) }
+    }
+  }
+
+  claim if moves_gradually(legs, obstacles) {
+    every index, obstacle in obstacles {
+      if is_touch(result[index]) { is_first_touch(result[index], legs, obstacle) }
     }
   }
 

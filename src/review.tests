@@ -1,6 +1,6 @@
 import ./model
 import ./park { Kind, Park, Strip }
-import ./path { Move }
+import ./path { Heading, Move, Start }
 import ./plain
 import ./rig { Rig }
 import ./units { Coordinate, Point, Tenths }
@@ -90,6 +90,57 @@ test "the home has to end inside the lot, though the truck needn't" {
   plan.moves[0].distance = 300.1
   expect not review(plan).passes() and review(plan).off_lot.is_near(0.1, 1e-9)
   expect not review(Plan.blank()).passes()
+}
+
+test "any one corner outside the lot fails the plan" {
+  // The lot is a narrow band at 45° to the home, which two of its corners nearly reach across.
+  (slope, shift) = (each(1, -1), each(-1, 0, 1))
+  var plan = plan_of([], [])
+  plan.park.lot =
+    strip(Tenths(-145 + shift), Tenths(-100 * slope), Tenths(55 + shift), Tenths(100 * slope), 65.2)
+  expect review(plan).passes() == (shift == 0)
+}
+
+test "a close call is a miss by under 3 ft" {
+  posts = [tree(strip(100, 11.4, 100, 11.4, 1)), tree(strip(100, 11.5, 100, 11.5, 1))]
+  expect review(plan_of([ahead], posts)).approaches.map(near => near?.gap) == [some(29), none]
+}
+
+// How many tenths a limit is beyond what the plan needs.
+type Slack = Int where -1 <= it <= 4
+
+// The lot and the hitch limit are fitted to the model, so that the verdict is a near thing.
+test "a plan passes just when the plain model keeps its hitch limit and ends on its lot" (
+  any_rig: Rig,
+  heading: Heading,
+  any_moves: List<Move>,
+  slack: (Slack, Slack, Slack, Slack),
+) {
+  (front, back_end, side, hitch) = slack
+  start = Start { ..Plan.blank().start, heading }
+  moves = model.comparable_moves(any_rig, any_moves.first_items(3))
+  snapshots = model.drive(any_rig, start, moves)
+  bend = snapshots.map(each => each.hitch_degrees).max() else panic("there's a start")
+  limit = Tenths.units((bend * 10.0).ceil().to_int_clamped(11, 1196) + hitch)
+  rig = Rig { ..any_rig, hitch_limit: limit, steering_lock: 55 }
+
+  home = snapshots[snapshots.size - 1].home
+  [front_left, back_left, back_right, front_right] = home.corners
+  tenth = (front_left - back_left).normalize_or_zero() / 10.0
+  lot = Strip {
+    from: model.nearest_point(back_left.mix(back_right, 0.5) - tenth * F64(back_end)),
+    to: model.nearest_point(front_left.mix(front_right, 0.5) + tenth * F64(front)),
+    width: rig.home_width + Tenths.units(side * 2),
+  }
+
+  checked = review(Plan { rig, park: Park { lot, lanes: [], obstacles: [] }, start, moves })
+  expect checked.off_lot.is_near(plain.lot(lot).overreach(home), 0.005)
+  outside = home.corners.map(corner => plain.lot(lot).signed_distance(corner))
+  if bend > F64(limit) + 0.01 or outside.any(feet => feet > 0.005) {
+    expect not checked.passes()
+  } else if bend < F64(limit) - 0.01 and outside.all(feet => feet < -0.005) {
+    expect checked.passes()
+  }
 }
 
 type Nearby = Int where -100 <= it <= 100
