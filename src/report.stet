@@ -4,7 +4,7 @@ import ./geometry { Vector, to_compass }
 import ./park { Obstacle }
 import ./path { Move }
 import ./plan { Plan }
-import ./review { Review, parked_home }
+import ./review { Review, parked_home, review }
 import ./route { Pose }
 import ./units { Point, Tenths, brief }
 
@@ -13,28 +13,53 @@ const neighborhood: Gap = 300
 
 // The whole report, with no line break at its end.
 pub fn text(plan: Plan, checked: Review) -> Text {
+  proved require identical(checked, review(plan))
+
+  claim result.starts_with(if checked.passes() { "THE PLAN PASSES\n" } else { "THE PLAN FAILS\n" })
+
+  // Whether it passes or fails, each line of these lists is printed once, under its own title.
+  claim result.bytes.ends_with(
+    listing("Take down", take_down(plan, checked))
+      + listing("Close calls on the way", close_calls(plan, checked))
+      + listing("Final gaps to neighbors", final_gaps(plan, checked))
+  )
+
   rig = plan.rig
-  var lines: List<Text> = [
-    if checked.passes() { "THE PLAN PASSES" } else { "THE PLAN FAILS" },
-    "A {brief(rig.home_width)} by {brief(rig.home_length)} ft home, with a rear overhang of {brief(rig.overhang)} ft.",
-  ]
-  if not checked.passes() { lines.append(section("Problems", problems(plan, checked))) }
-  lines.append(section("Maneuver", maneuver(plan, checked)))
-  lines.append(section("Take down", take_down(plan, checked)))
-  lines.append(section("Close calls on the way", close_calls(plan, checked)))
-  lines.append(section("Final gaps to neighbors", final_gaps(plan, checked)))
-  lines.join("\n")
+  var report: Text = if checked.passes() { "THE PLAN PASSES\n" } else { "THE PLAN FAILS\n" }
+  report.add(
+    "A {brief(rig.home_width)} by {brief(rig.home_length)} ft home, with a rear overhang of {brief(rig.overhang)} ft."
+  )
+  if not checked.passes() { report.add(section("Problems", problems(plan, checked))) }
+  report.add(section("Maneuver", maneuver(plan, checked)))
+  report.add(section("Take down", take_down(plan, checked)))
+  report.add(section("Close calls on the way", close_calls(plan, checked)))
+  report.add(section("Final gaps to neighbors", final_gaps(plan, checked)))
+  report
 }
 
-fn section(title: Str, items: [Text]) -> List<Text> {
-  var lines: List<Text> = ["", title]
-  for item in items { lines.push("  {item}") }
-  if items.is_empty() { lines.push("  None") }
+// A blank line, the title, and a line for each item.
+spec fn listing(title: Str, items: [Text]) -> [u8] {
+  "\n\n{title}".bytes
+    + if items.is_empty() { "\n  None".bytes } else { items.flat_map(item => "\n  {item}".bytes) }
+}
+
+fn section(title: Str, items: [Text]) -> Text {
+  claim result.bytes == listing(title, items)
+
+  var lines = "\n\n{title}"
+  for item in items { lines.add("\n  {item}") }
+  if items.is_empty() { lines.add("\n  None") }
   lines
 }
 
 // Every reason that the plan fails, with the earliest move's first.
 pub fn problems(plan: Plan, checked: Review) -> List<Text> {
+  proved require identical(checked, review(plan))
+
+  // The screen says PASSES if there are none.
+  claim result.is_empty() == checked.passes()
+  claim result.size >= checked.oversteered.size + checked.jackknifes.size + checked.hits.size
+
   var found = List<(Size, Text)>()
   for index in checked.oversteered {
     lock = brief(plan.rig.steering_lock)
@@ -96,14 +121,24 @@ fn stop(pose: Pose) -> Text {
 // A line for each thing to take down. It says where, since two may have the same name.
 fn take_down(plan: Plan, checked: Review) -> List<Text> {
   claim result.size == checked.take_down.size
+  claim every at, index in checked.take_down {
+    checked.approaches[index] is some(touch)
+      and result[at] == take_down_line(plan.park.obstacles[index], touch.move)
+  }
 
   checked.take_down.map(index => {
-    obstacle = plan.park.obstacles[index]
-    (from, to) = (obstacle.strip.from, obstacle.strip.to)
-    location = if from == to { "at {place(from)}" } else { "from {place(from)} to {place(to)}" }
     touch = checked.approaches[index] else panic("a touch is an approach")
-    "{obstacle.name}, {location}, before {if touch.move == 0 { "the start" } else { "move {touch.move}" }}"
+    take_down_line(plan.park.obstacles[index], touch.move)
   })
+}
+
+fn take_down_line(obstacle: Obstacle, move: Size) -> Text {
+  claim result.starts_with("{obstacle.name}, ")
+  claim result.ends_with(if move == 0 { ", before the start" } else { ", before move {move}" })
+
+  (from, to) = (obstacle.strip.from, obstacle.strip.to)
+  location = if from == to { "at {place(from)}" } else { "from {place(from)} to {place(to)}" }
+  "{obstacle.name}, {location}, before {if move == 0 { "the start" } else { "move {move}" }}"
 }
 
 fn close_calls(plan: Plan, checked: Review) -> List<Text> {

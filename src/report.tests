@@ -1,4 +1,6 @@
-import ./review { review }
+import ./model { Stray }
+import ./plain
+import ./rig { Rig }
 import ./sample
 
 fn report_of(plan: Plan) -> Text { text(plan, review(plan)) }
@@ -53,6 +55,64 @@ test "every problem is given, in the order of the moves" {
     "No. 13's front fence is hit by the rear overhang, 10.0 ft into move 5",
     "The home ends with a corner 1.3 ft outside its lot",
   ]
+}
+
+// The lines under a title of the printed report.
+fn lines_under(title: Str, report: Str) -> List<Text> {
+  rest = report.cut_text("\n\n{title}\n").1 else panic("there's no {title}")
+  rest.cut_text("\n\n").0.lines().map(line => Text(line.trim())).filter(line => line != "None")
+}
+
+test "a plan that fails still lists every hit, and everything to take down, twins included" {
+  var plan = sample.plan()
+  plan.park.obstacles.push(plan.park.obstacles[10])
+  strip = park.Strip { from: plan.start.at, to: plan.start.at, width: 1 }
+  for name in ["Sign", "Pump"] {
+    plan.park.obstacles.push(Obstacle { name, kind: :tree, strip, is_removable: false })
+  }
+
+  printed = report_of(plan)
+  expect lines_under("Problems", printed)
+    == ["Sign is hit by the truck, at the start", "Pump is hit by the truck, at the start"]
+  expect lines_under("Take down", printed) == [
+    "Corner fence, from (16, -18) to (16, -70), before move 2",
+    "No. 13's front fence, from (140, 17) to (190, 17), before move 5",
+    "Corner fence, from (16, -18) to (16, -70), before move 2",
+  ]
+}
+
+// A plan with a few things near its path, which are named "Thing 0" and so on.
+fn plan_among(rig: Rig, moves: List<Move>, snapshots: [model.Snapshot], strays: [Stray]) -> Plan {
+  var plan = Plan { ..Plan.blank(), rig, moves }
+  for index, stray in strays.first_items(5) {
+    plan.park.obstacles.push(Obstacle { ..stray.along(snapshots), name: "Thing {index}" })
+  }
+
+  plan
+}
+
+test "what the plain model touches is printed once, and comes down in time" (
+  rig: Rig,
+  any_moves: List<Move>,
+  strays: List<Stray>,
+) {
+  moves = model.comparable_moves(rig, any_moves.first_items(3))
+  snapshots = model.drive(rig, Plan.blank().start, moves)
+  plan = plan_among(rig, moves, snapshots, strays)
+  printed = report_of(plan)
+  for obstacle in plan.park.obstacles {
+    patch = plain.obstacle(obstacle)
+    lines = lines_under("Take down", printed).filter(line => line.starts_with(obstacle.name))
+    hits = printed.count("{obstacle.name} is hit by")
+    if snapshots.first_where(each => each.gap(patch) < 0.04) is some(touch) {
+      expect (lines.size, hits) == if obstacle.is_removable { (1, 0) } else { (0, 1) }
+      for line in lines {
+        expect (line.cut_text("before move ").1?.to_int() else 0) <= touch.move
+      }
+    } else if model.least_gap(snapshots, patch) > 0.3 {
+      expect (lines.size, hits) == (0, 0)
+    }
+  }
 }
 
 // An obstacle north of the blank plan's rig.
