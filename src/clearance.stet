@@ -10,15 +10,26 @@ import ./units { Tenths }
 // A distance in whole tenths of a foot, rounded down. At 0, two things touch.
 pub type Gap = Size
 
+// The gap is no larger than the distance, to a billionth of a foot. For any distance on the map,
+// it's at most a tenth smaller.
+pub spec fn is_rounded_down(gap: Gap, feet: F64) -> Bool {
+  F64(gap) <= feet * 10.0 + 1e-8 and (feet > 1e6 or feet * 10.0 - 1.0 <= F64(gap))
+}
+
 pub fn round_down(feet: F64) -> Gap {
+  claim is_rounded_down(result, feet)
   claim if feet <= 0.099_999 { result == 0 }
   claim if result == 0 { feet < 0.1 }
 
-  // The millionth keeps a rounding error from turning 5.0 into 4.9.
-  (feet * 10.0 + 1e-6).floor().to_int(0, Gap.largest()) else panic("a distance is finite")
+  // A billionth of a foot keeps a rounding error from turning 5.0 into 4.9.
+  (feet * 10.0 + 1e-8).floor().to_int(0, Gap.largest()) else panic("a distance is finite")
 }
 
-pub fn in_feet(gap: Gap) -> Tenths { Tenths.units(gap) }
+pub fn in_feet(gap: Gap) -> Tenths {
+  claim result.units == gap
+
+  Tenths.units(gap)
+}
 
 pub fn last_tick(leg: Leg) -> Size {
   (leg.distance * leg.top_speed() * 10.0).ceil().to_int(0, Size.largest())

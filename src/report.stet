@@ -1,11 +1,11 @@
 // Puts a reviewed plan into words.
-import ./clearance { Approach, Gap, in_feet, nearest_part, rolled_at, round_down }
+import ./clearance { Approach, Gap, in_feet, is_rounded_down, nearest_part, rolled_at, round_down }
 import ./geometry { Vector, to_compass }
 import ./park { Obstacle }
 import ./path { Move }
 import ./plan { Plan }
 import ./review { Review, parked_home, review }
-import ./route { Pose }
+import ./route { Leg, Pose }
 import ./units { Point, Tenths, brief }
 
 // Whatever is within 30 ft of the parked home is a neighbor.
@@ -149,27 +149,66 @@ fn close_calls(plan: Plan, checked: Review) -> List<Text> {
     }
   }
 
-  nearest_first(calls)
+  calls.sorted_by(call => call.0).map(((gap, what)) => gap_line(gap, what))
 }
 
-// The nearest home is a neighbor however far away it is.
 fn final_gaps(plan: Plan, checked: Review) -> List<Text> {
-  parked = parked_home(checked.legs)
-  gaps = plan.park.obstacles.map(obstacle => (round_down(parked.gap(obstacle.shape())), obstacle))
-  nearest_home = gaps.filter(each => each.1.kind is :home).map(each => each.0).min()
-  var neighbors = List<(Gap, Text)>()
-  for index, (gap, obstacle) in gaps {
-    if gap <= neighborhood or (obstacle.kind is :home and nearest_home == gap) {
-      remark = if checked.take_down.has(index) { " (where it stands now)" } else { "" }
-      neighbors.push((gap, "{obstacle.name}{remark}"))
-    }
+  // Each neighbor has a line, with its own gap beside its own name.
+  spec found = neighbors(plan.park.obstacles, checked.legs)
+  claim result.size == found.size
+  claim every at, neighbor in found {
+    result[at].starts_with(gap_line(neighbor.gap, plan.park.obstacles[neighbor.index].name))
   }
 
-  nearest_first(neighbors)
+  neighbors(plan.park.obstacles, checked.legs).map(neighbor => {
+    remark = if checked.take_down.has(neighbor.index) { " (where it stands now)" } else { "" }
+    gap_line(neighbor.gap, plan.park.obstacles[neighbor.index].name) + remark
+  })
 }
 
-fn nearest_first(rows: [(Gap, Text)]) -> List<Text> {
-  rows.sorted_by(row => row.0).map(((gap, what)) => "{in_feet(gap).text().pad_start(5)} ft  {what}")
+// An obstacle, by its position, and its gap from the parked home.
+data Neighbor { index: Size, gap: Gap }
+
+// The nearest comes first. The nearest home is a neighbor however far away it is.
+fn neighbors(obstacles: [Obstacle], legs: [Leg]) -> List<Neighbor> {
+  spec last = legs[legs.size - 1]
+  spec home = last.footprint(last.distance).home()
+
+  // No gap is larger than it is.
+  claim every neighbor in result {
+    neighbor.index < obstacles.size
+      and is_rounded_down(neighbor.gap, home.gap(obstacles[neighbor.index].shape()))
+  }
+
+  // Nothing within 30 ft is left out.
+  claim every index, obstacle in obstacles {
+    if home.gap(obstacle.shape()) <= 30.0 { result.any(neighbor => neighbor.index == index) }
+  }
+
+  parked = parked_home(legs)
+  all = List.filled_by(obstacles.size, index => Neighbor {
+    index,
+    gap: round_down(parked.gap(obstacles[index].shape())),
+  })
+
+  prove every index, obstacle in obstacles {
+    all[index].index == index and if home.gap(obstacle.shape()) <= 30.0 { all[index].gap <= 300 }
+  }
+
+  homes = all.filter(each => obstacles[each.index].kind is :home)
+  nearest_home = homes.map(each => each.gap).min()
+  all
+    .filter(
+      each => each.gap <= neighborhood
+        or (obstacles[each.index].kind is :home and nearest_home == each.gap)
+    )
+    .sorted_by(each => each.gap)
+}
+
+fn gap_line(gap: Gap, what: Str) -> Text {
+  claim result == "{Tenths.units(gap).text().pad_start(5)} ft  {what}"
+
+  "{in_feet(gap).text().pad_start(5)} ft  {what}"
 }
 
 // Such as "by the rear overhang, 12.5 ft into move 2".

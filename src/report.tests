@@ -140,4 +140,55 @@ test "any plan has a report, which names a problem exactly when it fails" (plan:
   expect problems(plan, checked).is_empty() == checked.passes()
 }
 
+test "a gap that's just short of a tenth isn't rounded up to it" {
+  // From corner to corner it's 72,000 ft east and 120 north, or 72,000.099_999_93 ft.
+  var plan = Plan.blank()
+  strip = park.Strip {
+    from: Point { x: 71_993, y: 135 },
+    to: Point { x: 72_053, y: 135 },
+    width: 14,
+  }
+
+  plan.park.obstacles = [Obstacle { name: "Far home", kind: :home, strip, is_removable: false }]
+  expect lines_under("Final gaps to neighbors", report_of(plan)) == ["72000.0 ft  Far home"]
+}
+
+test "a gap of exactly 10 ft is printed as that, anywhere on the map" {
+  (heading, east, north) = each((0, 1, 0), (90, 0, 1), (180, -1, 0), (270, 0, -1))
+  at = each(Point { x: 0.1, y: 0.2 }, Point { x: 99_000.3, y: -99_000.7 })
+  var plan = Plan { ..Plan.blank(), start: path.Start { at, heading: Tenths(heading) } }
+  plan.moves = List.filled(10, Move { gear: :forward, distance: 4.3 })
+  trunk = at.moved(Tenths(east * 19), Tenths(north * 19)) else panic("it's on the map")
+  _ = plan.park.add_obstacle(:tree, park.Strip { from: trunk, to: trunk, width: 2 })
+  expect lines_under("Final gaps to neighbors", report_of(plan)) == ["10.0 ft  Tree 1"]
+}
+
+test "each printed final gap is the plain model's, rounded down" (
+  rig: Rig,
+  any_moves: List<Move>,
+  strays: List<Stray>,
+) {
+  moves = model.comparable_moves(rig, any_moves.first_items(3))
+  snapshots = model.drive(rig, Plan.blank().start, moves)
+  plan = plan_among(rig, moves, snapshots, strays)
+  lines = lines_under("Final gaps to neighbors", report_of(plan))
+  gaps = plan.park.obstacles.map(
+    obstacle => (obstacle, snapshots[snapshots.size - 1].home.gap(plain.obstacle(obstacle)))
+  )
+
+  // The two tracings differ a little, but they start from the same place.
+  error = if moves.is_empty() { 1e-9 } else { 0.005 }
+  for (obstacle, gap) in gaps {
+    printed = lines
+      .filter(line => line.contains(obstacle.name))
+      .filter_map(line => line.cut(' ').0.to_float())
+    is_nearest_home = obstacle.kind is :home
+      and gaps.all(
+        other => other.0.kind is not :home or other.0 == obstacle or other.1 > gap + 0.01
+      )
+    if gap < 30.0 or is_nearest_home { expect printed.size == 1 }
+    for feet in printed { expect gap - 0.1 - error < feet <= gap + error }
+  }
+}
+
 expect compass(geometry.from_compass(359.99)) == "0"
