@@ -6,7 +6,7 @@ import ./geometry { Shape, Vector }
 import ./park { Obstacle }
 import ./plan { Plan }
 import ./raster { Ink, Raster }
-import ./review { Review }
+import ./review { Review, review }
 import ./route { Footprint, Leg, Part }
 
 // What the map shows besides the plan.
@@ -60,6 +60,8 @@ pub fn Cache.draw(
 }
 
 fn draw(edit frame: Frame, plan: Plan, checked: Review, camera: Camera, overlay: Overlay) {
+  proved require identical(checked, review(plan))
+
   if frame.columns == 0 or frame.rows == 0 { return }
   var raster = Raster(frame.columns, frame.rows, camera.center, camera.span)
   for lane in plan.park.lanes { raster.draw(lane.round_ended(), :lane) }

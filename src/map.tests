@@ -1,7 +1,7 @@
 import vectors { vec2 }
+import extra/tui { Color }
 import ./model
-import ./path { Move }
-import ./review { review }
+import ./path { Gear, Move }
 import ./rig { Rig }
 import ./route { follow }
 import ./sample
@@ -36,6 +36,58 @@ test "ground is shaded if the plain model sweeps it, and not if it stays clear" 
   }
 }
 
+const swept_background: Color = :numbered(58)
+const shading: Color = :numbered(142)
+
+// Checks the cells that reach the screen against the ground that the model covers.
+fn expect_shading(plan: Plan, snapshots: [model.Snapshot], camera: Camera, selected: Size) {
+  var frame = Frame.new((20, 9))
+  draw(edit frame, plan, review(plan), camera, Overlay { move: selected, rolled: 0.0 })
+  grid = Raster(frame.columns, frame.rows, camera.center, camera.span)
+  patches =
+    snapshots.flat_map(each => List.filled_by(3, at => [each.home, each.tongue, each.truck][at]))
+
+  // The last row has the scale bar.
+  for row, runs in frame.runs()[..frame.rows - 1] {
+    for column, (glyph, style) in runs.flat_map(
+      run => run.text.char_list().map(char => (char, run.style))
+    ) {
+      swept = List
+        .filled_by(8, dot => grid.ground_at(column * 2 + dot % 2, row * 4 + dot / 2))
+        .count(point => patches.any(patch => patch.signed_distance(point) < -0.05))
+      if swept >= 4 { expect style.background == swept_background }
+
+      // At the edge, a cell has the shading's dots, unless a line takes their place.
+      is_line = Ink.all.any(ink => ink is not :blank | :lane and ink.color == style.color)
+      if swept > 0 { expect glyph != ' ' and (style.color == shading or is_line) }
+    }
+  }
+}
+
+test "every move's ground is shaded on the screen, from afar and close up, whichever is selected" {
+  var plan = sample.plan()
+  plan.park.obstacles.clear()
+  all = model.drive(plan.rig, plan.start, plan.moves)
+  snapshots = all.chunks(40).map(chunk => chunk[0])
+  camera = match each(0..=plan.moves.size) {
+    0 => overview(plan, review(plan))
+    move => {
+      during = all.filter(each => each.move == move)
+      Camera { center: during[during.size / 2].home.corners[2], span: vec2(20.0, 20.0) }
+    }
+  }
+
+  expect_shading(plan, snapshots, camera, each(0, plan.moves.size))
+}
+
+test "a close-up of a long move is shaded, though both of its ends are out of sight" {
+  gear = each(Gear.all)
+  plan = Plan { ..Plan.blank(), moves: [Move { gear, distance: 1000 }] }
+  snapshots = model.drive(plan.rig, plan.start, plan.moves).chunks(200).map(chunk => chunk[0])
+  east = each(300.0, 450.0, 800.0) * if gear is :forward { 1.0 } else { -1.0 }
+  expect_shading(plan, snapshots, Camera { center: vec2(east, 5.0), span: vec2(20.0, 20.0) }, 0)
+}
+
 fn picture(plan: Plan) -> Frame {
   var frame = Frame.new((120, 45))
   checked = review(plan)
@@ -62,11 +114,14 @@ test "the cache draws again when the plan, the camera, the overlay or the size c
   var overlay = Overlay { move: 1, rolled: 0.0 }
   cache.draw(edit frame, document, camera, overlay)
   var size = (60, 20)
-  match each(0..5) {
+  match each(0..8) {
     0 => document.change(Plan { ..sample.plan(), rig: Rig { home_width: 30 } })
     1 => camera.scroll(1, 0)
     2 => overlay.rolled = 20.0
     3 => size = (60, 25)
+    4 => document.change(Plan { ..sample.plan(), start: sample.plan().start.turned(30) })
+    5 => document.change(Plan { ..sample.plan(), moves: sample.plan().moves[..2] })
+    6 => document.change(Plan { ..sample.plan(), park: Plan.blank().park })
     else => {}
   }
 
