@@ -64,7 +64,7 @@ fn run(options: Options) -> u8 {
   }
 
   document = state.app.document
-  state.file.save(path, document.plan.value) catch e {
+  state.file.save_for_good(path, document.plan.value) catch e {
     Console.print(json.encode(document.plan.value))
     fail Failure { message: "can't save the plan, so it's printed above: {e}" }
   }

@@ -3,8 +3,8 @@ import tasks
 import unix
 import extra/tui
 import server/scenarios {
-  CommandResult, HostProcess, becomes_true, main_host, read_file, run_command, start_command,
-  write_file,
+  CommandResult, HostProcess, becomes_true, main_host, read_file, remove_file, run_command,
+  start_command, write_file,
 }
 import ./rig
 import ./review { review }
@@ -95,6 +95,28 @@ test "a change survives a kill a second later" with scenarios {
     _ = tasks.sleep(1s)
     app.signal(:kill)
     press(start("park.json"), lengthen, "86 ft")
+  })
+}
+
+test "a saved plan whose file has been removed is saved again on the way out" with scenarios {
+  scenarios.run(main, autostart: false, () => {
+    app = start("park.json --sample")
+    expect becomes_true(2s, () => read_file("park.json") is not none)
+    remove_file("park.json")
+    app.type_text("q")
+    expect app.wait_for_exit(2s) == 0 and saved_plan() == sample.plan()
+  })
+}
+
+test "a saved plan that's been written over is printed on the way out" with scenarios {
+  contents = each("shopping list", "")
+  scenarios.run(main, autostart: false, () => {
+    app = start("park.json --sample")
+    expect becomes_true(2s, () => read_file("park.json") is not none)
+    write_file("park.json", contents)
+    app.type_text("q")
+    expect app.wait_for_exit(2s) == 2 and app.terminal_output().contains(json.encode(sample.plan()))
+    expect read_file("park.json") == contents
   })
 }
 

@@ -19,11 +19,13 @@ pub type PlanFile {
 }
 
 pub fn open(path: Path) -> PlanFile {
-  bytes = io.read(path) catch io.Error { reason: :missing, .. } {
-    return PlanFile { saved: none, seen: none }
-  }
-
+  bytes = contents_of(path) else return PlanFile { saved: none, seen: none }
   PlanFile { saved: json.decode_saved<Plan>(bytes), seen: bytes }
+}
+
+// Returns none if there's no such file.
+fn contents_of(path: Path) -> List<u8>? {
+  io.read(path) catch io.Error { reason: :missing, .. } { return none }
 }
 
 pub fn PlanFile.holds(self, plan: Plan) -> Bool { @saved == plan and @sent is none }
@@ -44,4 +46,11 @@ pub fn PlanFile.save(edit self, path: Path, plan: Plan) {
   })
 
   self = PlanFile { saved: plan, seen: bytes }
+}
+
+// Like `save`, but it doesn't trust an earlier save, since something else may have removed or
+// changed the file since then.
+pub fn PlanFile.save_for_good(edit self, path: Path, plan: Plan) {
+  if contents_of(path) != @seen { @saved = none }
+  @save(path, plan)
 }
