@@ -29,6 +29,9 @@ Options is cli.Cli { file as "FILE" }
 const time_to_stop = 5s
 const save_interval = 500ms
 
+// Nothing else can write or remove a file.
+claim never uses files except [files.read, PlanFile.save]
+
 type Failure { message: LogLine }
 
 type State { app: App, file: PlanFile }
@@ -39,6 +42,17 @@ fn main() -> u8 {
 }
 
 fn run(options: Options) -> u8 {
+  // An editing session never ends well without its last save, and --report changes nothing.
+  claim if succeeds and not options.report { PlanFile.save_for_good returned _ }
+  claim if options.report { PlanFile.save never called }
+
+  // With --report, the exit code is the verdict of the report that's printed.
+  claim if succeeds and options.report {
+    any report.text(_, checked) returned printed {
+      io.printed() == "{printed}\n".bytes and result == if checked.passes() { 0 } else { 1 }
+    }
+  }
+
   path = options.file.path()
   file = plan_file.open(path) catch e {
     match e {

@@ -45,6 +45,10 @@ test "--report prints the report, and its exit code is the verdict" with scenari
     expect run_command("good.json --report") == CommandResult { stdout: "{expected}\n" }
     failed = run_command("bad.json --report")
     expect failed.exit_code == 1 and failed.stdout.starts_with("THE PLAN FAILS")
+    var crowded = sample.plan()
+    crowded.park.obstacles[10].is_removable = false
+    write_file("crowded.json", json.encode(crowded))
+    expect run_command("crowded.json --report").exit_code == 1
     expect run_command("missing.json --report")
       == CommandResult { exit_code: 2, stderr: "movein: there's no such file\n" }
   })
@@ -56,6 +60,8 @@ test "quitting saves the plan and prints its report" with scenarios {
     app.type_text("{lengthen}q")
     expect app.wait_for_exit(2s) == 0 and app.terminal_output().contains("A 16 by 81 ft home")
     expect saved_plan() == Plan { ..sample.plan(), rig: rig.Rig { home_length: 81 } }
+    printed = app.terminal_output().replace("\r\n", "\n")
+    expect printed.ends_with("{report.text(saved_plan(), review(saved_plan()))}\n")
   })
 }
 
@@ -88,10 +94,25 @@ test "the warning that a change isn't saved goes once the change is undone" with
   })
 }
 
-test "a change survives a kill a second later" with scenarios {
+test "a change is saved while keys keep coming" with scenarios {
+  scenarios.run(main, autostart: false, () => {
+    app = start("park.json")
+    for _ in 0..10 {
+      app.type_text(lengthen)
+      _ = tasks.sleep(100ms)
+    }
+
+    expect saved_plan().rig.home_length >= 96
+  })
+}
+
+test "a change survives a kill a second later, whatever the screen shows by then" with scenarios {
+  // These are the other tabs, a playback, something that's held, and the dialog for a name.
+  next_keys = each("", "1", "3", "4", "5", "3fff ", "1h", "1t\rn")
   scenarios.run(main, autostart: false, () => {
     app = start("park.json")
     press(app, lengthen, "81 ft")
+    app.type_text(next_keys)
     _ = tasks.sleep(1s)
     app.signal(:kill)
     press(start("park.json"), lengthen, "86 ft")

@@ -19,6 +19,15 @@ test "of two copies on one file, the later one doesn't write over the other's wo
   expect open("park.json").saved == sample.plan()
 }
 
+test "a file that has been emptied or written over since it was read is left alone" {
+  var file = open("park.json")
+  file.save("park.json", Plan.blank())
+  contents = each("", "shopping list")
+  Fs.files["park.json"] = copy contents.bytes
+  expect file.save("park.json", sample.plan()) fails ChangedElsewhere {}
+  expect Fs.files["park.json"] == contents.bytes
+}
+
 test "a save is refused on a full disk, and works once there's room" {
   var file = open("park.json")
   file.save("park.json", Plan.blank())
@@ -49,8 +58,9 @@ test "however the disk fails, the file holds a whole plan, and a later save work
   plans = [Plan.blank(), sample.plan(), Plan { ..sample.plan(), moves: [] }]
   var file = open("park.json")
   file.save("park.json", plans[0])
+  last = each(1, 2)
   simulate(
-    () => for plan in plans[1..] {
+    () => for plan in plans[1..=last] {
       file.save("park.json", plan) catch io.Error(_) {}
     }
   )
