@@ -24,6 +24,13 @@ pub fn Document.new(plan: Plan) -> Document {
 pub fn Document.change(edit self, plan: Plan, topic: Text? = none) {
   claim @plan.value == plan
 
+  // The plan that's replaced can be had back, unless this change just goes on with the last one.
+  claim if plan == old @plan.value or (topic is not none and topic == old @topic) {
+    @past == old @past
+  } else {
+    @past == old @past + [old @plan]
+  }
+
   if plan == @plan.value { return }
   if topic is none or topic != @topic { @past.push(@plan) }
   @future.clear()
@@ -31,8 +38,16 @@ pub fn Document.change(edit self, plan: Plan, topic: Text? = none) {
   @show(Frozen.of(plan))
 }
 
+// Every plan that undo and redo can reach, from the oldest to the newest.
+spec fn Document.versions(self) -> [Frozen<Plan>] { @past + [@plan] + @future.reversed() }
+
 // Returns false if there's nothing to undo.
 pub fn Document.undo(edit self) -> Bool {
+  // It steps back by one version, and loses none. The next change can't join an earlier one.
+  claim @versions() == (old self).versions()
+  claim result == (old @past.size > 0)
+  claim if result { @past.size == old @past.size - 1 and @topic is none }
+
   earlier = @past.pop() else return false
   @future.push(@plan)
   @topic = none
@@ -41,6 +56,10 @@ pub fn Document.undo(edit self) -> Bool {
 }
 
 pub fn Document.redo(edit self) -> Bool {
+  claim @versions() == (old self).versions()
+  claim result == (old @future.size > 0)
+  claim if result { @past.size == old @past.size + 1 }
+
   later = @future.pop() else return false
   @past.push(@plan)
   @show(later)

@@ -125,6 +125,32 @@ test "making a touched fence fixed fails the plan, and deleting it mends that" {
   expect press(edit app, "x").contains("PASSES  Take down 1: No. 13's front fence")
 }
 
+test "deleting something leaves everything else, and undo brings it back" {
+  var app = App(sample.plan()), expected = sample.plan()
+  things = expected.park.things()
+  position = each(0..things.size)
+  match things[position] {
+    :obstacle(index) => _ = expected.park.obstacles.remove(index)
+    :lane(index) => _ = expected.park.lanes.remove(index)
+    :lot => {}
+  }
+
+  _ = press(edit app, "1{"\t".repeat(position + 1)}x")
+  expect app.plan() == expected
+  _ = press(edit app, "u")
+  expect app.plan() == sample.plan()
+}
+
+test "the verdict names everything that has to come down" {
+  var plan = Plan.blank()
+  plan.park.lot = strip(-90, 0, 0, 0, 20)
+  var app = App(plan)
+
+  // Each tree is drawn under the truck, and marked as removable.
+  screen = press(edit app, "t\rr".repeat(3))
+  expect screen.contains("PASSES  Take down 3: Tree 1, Tree 2, Tree 3")
+}
+
 test "the lot can't be deleted, and a key that needs a selection says so" {
   var app = App(Plan.blank())
   expect press(edit app, each("x", "m", "e", "r", "n", "]")).contains("First put the cursor on")
@@ -150,6 +176,12 @@ test "undo takes back a run of one adjustment at once, and redo brings it back" 
   expect press(edit app, "ufU").contains("nothing to redo")
 }
 
+test "an adjustment after an undo can be undone too" {
+  var app = App(Plan.blank())
+  _ = press(edit app, "3f{up}u{up}u")
+  expect app.plan().moves == [Move { gear: :forward, distance: 20 }]
+}
+
 const all_keys: List<Text> = [up, down, left, right, "\r", "\t", "\x1b[1;2A", "\x1b[1;2D", "\x1b"]
   + " 12345,[]0efghlmnorstuUxz+-".char_list().map(char => "{char}")
 
@@ -170,8 +202,12 @@ test "whatever is typed, the verdict is the plan's, and undo gets the first plan
   var uncached = App { ..app, map_cache: map.Cache.new() }
   expect press(edit uncached, "") == screen
   expect screen.contains(" FAILS ") != review(app.plan()).passes()
-  while app.document.undo() {}
+  last = copy app.plan()
+  var undone = 0
+  while app.document.undo() { undone += 1 }
   expect app.plan() == first
+  for _ in 0..undone { expect app.document.redo() }
+  expect app.plan() == last
 }
 
 test "a screen of any size can be drawn" (columns: u8, rows: u8) {
