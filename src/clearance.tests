@@ -2,7 +2,7 @@ import vectors { vec2 }
 import ./geometry { Vector, capsule }
 import ./model { Stray }
 import ./park { Kind, Obstacle, Strip }
-import ./path { Move, Start }
+import ./path { Heading, Move, Start }
 import ./plain
 import ./rig { Rig }
 import ./route { follow }
@@ -76,6 +76,29 @@ test "the gap is gradual" (rig: Rig, any_moves: List<Move>, stray: Stray) {
     expect rolled_at(leg, last_tick(leg)).is_near(leg.distance, 1e-9)
     for tick in 0..last_tick(leg) {
       expect gap_at(leg, shape, tick + 1) >= gap_at(leg, shape, tick) - 1
+    }
+  }
+}
+
+// The model can't follow a long move, but the premise of the proofs has to hold in one too.
+test "no corner moves a tenth in a tick, however far into a long move" (
+  rig: Rig,
+  heading: Heading,
+  moves: List<Move>,
+  when: u16,
+) {
+  far_corner = Start { at: Point { x: 100_000, y: -100_000 }, heading }
+  for leg in follow(rig, far_corner, moves.first_items(4)) {
+    for first in [last_tick(leg) * Int(when) / 65_536, max(last_tick(leg) - 40, 0)] {
+      for tick in first..min(first + 40, last_tick(leg)) {
+        before = leg.footprint(rolled_at(leg, tick))
+        after = leg.footprint(rolled_at(leg, tick + 1))
+        for part in Part.all {
+          for index, corner in before.shape(part).corners() {
+            expect (after.shape(part).corners()[index] - corner).length() < 0.1
+          }
+        }
+      }
     }
   }
 }
