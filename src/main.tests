@@ -111,8 +111,7 @@ test "a change survives a kill a second later, whatever the screen shows by then
   next_keys = each("", "1", "3", "4", "5", "3fff ", "1h", "1t\rn")
   scenarios.run(main, autostart: false, () => {
     app = start("park.json")
-    press(app, lengthen, "81 ft")
-    app.type_text(next_keys)
+    app.type_text("{lengthen}{next_keys}")
     _ = tasks.sleep(1s)
     app.signal(:kill)
     press(start("park.json"), lengthen, "86 ft")

@@ -66,6 +66,7 @@ test "however the disk fails, the file holds a whole plan, and a later save work
   )
   expect open("park.json").saved is some(found) and plans.has(found)
   file.save("park.json", plans[0])
+  expect open("park.json").saved == plans[0]
   Disk.restart(0)
   expect open("park.json").saved == plans[0]
 }
