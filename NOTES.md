@@ -8,6 +8,7 @@ SPEC.md is silent on these. Each says what the program does today.
 - **Does the truck count in collisions?** Yes, and so does the tongue. The truck's way out, once it's unhitched, isn't planned.
 - **Can the home swing over something low?** No. The map has no heights, so draw a tree as wide as the part of it that the home would meet.
 - **How near is a touch?** Under a tenth of a foot. No other safety margin or setback is enforced, but the report gives the close calls and the final gaps.
+- **Is a gap that's a billionth of a foot short of 10 ft printed as 10.0?** Yes. That much is taken for a rounding error in the measuring, or a neighbor that's drawn exactly 10 ft away would often read 9.9. Anything shorter is rounded down.
 
 ## Rules that always hold
 1. A plan never passes if the rig hits something fixed, anywhere along the path, even with just the rear overhang.
@@ -27,6 +28,7 @@ SPEC.md is silent on these. Each says what the program does today.
 - The tongue counts as a rectangle 6 ft wide, or as wide as the home if that's less.
 - A new fence is removable, and a new home or tree is fixed. A tree that's drawn with a length is a hedge.
 - Each thing that's drawn is one obstacle, so a fence comes down whole. Draw it in sections to take down less.
+- A dot of the map is shaded if the rig covers its middle. Zoomed so far out that the home is narrower than a dot, only the truck's track may show.
 - A close call is a miss by under 3 ft. It's measured at the checked points, so the true gap may be up to 0.05 ft less.
 - A final gap is from the home's walls, without the tongue or the truck, and is rounded down. A neighbor is anything within 30 ft, and the nearest home however far it is.
 - A coordinate is within 100,000 ft of the origin, a move is 0.1 ft to a mile long and steers 55° at most, and a thing is 0.1 to 1,000 ft wide. src/rig.stet has the rig's ranges. A key that would pass one is refused with a notice, and a file that does is refused whole.

@@ -27,18 +27,40 @@ The map is flat, and no wheel slides. So the plan knows nothing of slopes, wires
 
 ## What's proved
 
-The path is checked at points so close that no part of the rig moves a tenth of a foot between them, and a touch is a gap of under a tenth at one of them. The search skips points that are too far from an obstacle to matter. The first two proofs take as given that a gap shrinks by no more than the rig moves, which is only tested.
+The path is checked at points so close that no part of the rig moves a tenth of a foot between them. A touch is a gap of under a tenth at one of them, from the truck, the tongue or the home with its overhang. The proofs are about distances and angles as the program measures them, and the measuring is only tested. They don't rule out a panic.
 
-- A plan that passes touches no fixed obstacle at any of those points.
-- Every removable obstacle that's touched is on the list to take down.
-- Nothing is on that list twice, and nothing is on it that's fixed or isn't touched.
-- In a plan that passes, the hitch is within its limit at both ends of every move, no move steers past the lock, and the home's measured reach outside its lot is nil. A plan fails only for a touch of something fixed, or for one of those.
-- The stored verdict is always that of the current plan, through every edit, undo and redo.
+The search skips points that are too far from an obstacle to matter. So the proofs marked † take as given that a gap shrinks by no more than the rig moves, which is only tested.
+
+**The verdict**
+- A plan that passes touches no fixed obstacle at any of those points. †
+- No part of the rig is left out of that check. Each obstacle has its drawn length and width, with round ends for a tree or a hedge and square ones for the rest.
+- In a plan that passes, the hitch is within its limit at both ends of every move, no move steers past the lock, and no corner of the home ends more than a millionth of a foot outside its lot.
+- A plan that keeps to those limits and touches nothing fixed does pass.
+- The stored verdict is always that of the current plan, through every edit, undo and redo. The report, the list of problems and the map are only ever made from a plan with its own verdict. The map's cache and the rest of the screen are only tested.
+
+**The report**
+- Its first line is the verdict, and with `--report` so is the exit code.
+- Pass or fail, "Take down" has a line for every removable obstacle that's touched, with its name and the first move that touches it. †
+- No obstacle has two lines there, and none has one that's fixed or isn't touched.
+- Each final gap is printed beside its own neighbor's name, and is no larger than the measured gap, to a billionth of a foot. Nothing within 30 ft is left out. That the nearest home is listed beyond that is only tested.
+
+**The drawing**
+- Undo and redo lose no version of the plan. A change keeps the plan that it replaces, unless it goes on with the same adjustment.
+- Only one function can write a file, and `--report` never calls it. It refuses unless the file is missing or has the bytes that are on record as last read or written, and a file that isn't a plan is refused when it's opened. Keeping that record through failed saves is only tested.
+- An editing session never ends without an error unless its last save succeeded. When the saves before it happen, and what a crash leaves, are only tested.
+
+## What's checked at run time
+
+The range of every number and the text of every name are checked when a file is read and when a key changes one.
 
 ## What's only tested
 
-The geometry under those proofs is tested: where the home goes, the gap between two shapes, whether it's inside the lot, and that the hitch bends most at an end of a move. The tracing, the touches, the hitch angle and the shading are compared with a separate, slow model of towing on generated rigs and paths, and the tracing with the textbook curves too.
+The geometry under those proofs is tested: where the rig goes and where its parts lie, the gap between two shapes, the distance outside the lot, that the checked points are close enough and reach the end of each move, and that the hitch bends most at an end of a move.
 
-The report's wording and its final gaps, the screen, the keys and saving are tested too, the last with a failing disk, signals, a kill and two copies on one file. The range of every number and the text of every name are checked when a file is read.
+A separate, slow model of towing has its own shapes and its own way to measure a gap. On generated rigs, paths and obstacles, it's compared with the tracing, the touches, the verdict, the shading, and the fences and final gaps in the printed report. It only follows a few moves of up to twice the towed length, or half of that in reverse, so longer ones are compared with the textbook curves.
+
+Nothing about the shading is proved. It's tested in the dots and in the cells that reach the screen, from afar and close up.
+
+The rest of the report's wording, the screen, the keys and saving are tested too, the last with a failing disk, signals, a kill, two copies on one file, and a file that's removed or written over.
 
 Every edit checks the whole plan again. That takes a few milliseconds for the sample, a tenth of a second for 400 obstacles crowded along 20 moves, and about two seconds for 3,000 along 200.
