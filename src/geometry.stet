@@ -104,6 +104,9 @@ pub fn Shape.gap(self, other: Shape) -> F64 {
 // How far the other shape's rectangle reaches out of this shape, which is 0 if it's all inside.
 pub fn Shape.overreach(self, other: Shape) -> F64 {
   claim every corner in other.corners() { not (@distance_to(corner) > result) }
+  claim if result > 0.0 {
+    any corner in other.corners() { @distance_to(corner) == result }
+  }
 
   var farthest = 0.0
   for corner in other.corners() { farthest = max(farthest, @distance_to(corner)) }

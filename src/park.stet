@@ -53,7 +53,12 @@ pub fn Kind.shape(self, strip: Strip) -> Shape {
   }
 }
 
-pub fn Obstacle.shape(self) -> Shape { @kind.shape(@strip) }
+pub fn Obstacle.shape(self) -> Shape {
+  // The collision claims see an obstacle through this, so it has to keep the claims above.
+  claim identical(result, @kind.shape(@strip))
+
+  @kind.shape(@strip)
+}
 
 pub data Park { lot: Strip, lanes: List<Strip>, obstacles: List<Obstacle> }
 
