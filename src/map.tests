@@ -1,10 +1,12 @@
 import vectors { vec2 }
 import extra/tui { Color }
 import ./model
+import ./park { Strip }
 import ./path { Gear, Move }
 import ./rig { Rig }
 import ./route { follow }
 import ./sample
+import ./units { Point, Tenths }
 
 type Zoom = Int where 1 <= it <= 30
 
@@ -88,8 +90,11 @@ test "a close-up of a long move is shaded, though both of its ends are out of si
   expect_shading(plan, snapshots, Camera { center: vec2(east, 5.0), span: vec2(20.0, 20.0) }, 0)
 }
 
-fn picture(plan: Plan) -> Frame {
-  var frame = Frame.new((120, 45))
+// The map's size on a terminal of 80 by 24.
+const smallest_map = (50, 20)
+
+fn picture(plan: Plan, size: (Int, Int) = (120, 45)) -> Frame {
+  var frame = Frame.new(size)
   checked = review(plan)
   draw(edit frame, plan, checked, overview(plan, checked), Overlay { move: 0, rolled: 0.0 })
   frame
@@ -97,6 +102,28 @@ fn picture(plan: Plan) -> Frame {
 
 fn uses(frame: Frame, ink: Ink) -> Bool {
   frame.runs().any(row => row.any(run => run.style.color == ink.color))
+}
+
+fn is_shaded(style: Style) -> Bool {
+  style.background == swept_background or style.color == shading
+}
+
+// A straight run east, which ends on the lot.
+fn straight_run(feet: Tenths) -> Plan {
+  var plan = Plan { ..Plan.blank(), moves: [Move { gear: :forward, distance: feet }] }
+  plan.park.lot = Strip {
+    from: Point { x: feet - 90, y: 0 },
+    to: Point { x: feet, y: 0 },
+    width: 20,
+  }
+
+  plan
+}
+
+test "a mile of path is shaded when all of it is in view" {
+  expect picture(straight_run(5280), smallest_map)
+    .runs()
+    .any(row => row.any(run => is_shaded(run.style)))
 }
 
 test "the map has names and a scale, and shows a hit in its own color" {
