@@ -1,8 +1,8 @@
 import vectors { vec2 }
-import extra/tui { Color }
+import extra/tui { Color, Run }
 import ./model
 import ./park { Strip }
-import ./path { Gear, Move }
+import ./path { Gear, Heading, Move, Start }
 import ./rig { Rig }
 import ./route { follow }
 import ./sample
@@ -41,6 +41,14 @@ test "ground is shaded if the plain model sweeps it, and not if it stays clear" 
 const swept_background: Color = :numbered(58)
 const shading: Color = :numbered(142)
 
+fn is_shaded(style: Style) -> Bool {
+  style.background == swept_background or style.color == shading
+}
+
+fn cells(runs: [Run]) -> List<(Char, Style)> {
+  runs.flat_map(run => run.text.char_list().map(char => (char, run.style)))
+}
+
 // Checks the cells that reach the screen against the ground that the model covers.
 fn expect_shading(plan: Plan, snapshots: [model.Snapshot], camera: Camera, selected: Size) {
   var frame = Frame.new((20, 9))
@@ -51,17 +59,14 @@ fn expect_shading(plan: Plan, snapshots: [model.Snapshot], camera: Camera, selec
 
   // The last row has the scale bar.
   for row, runs in frame.runs()[..frame.rows - 1] {
-    for column, (glyph, style) in runs.flat_map(
-      run => run.text.char_list().map(char => (char, run.style))
-    ) {
+    for column, (glyph, style) in cells(runs) {
       swept = List
         .filled_by(8, dot => grid.ground_at(column * 2 + dot % 2, row * 4 + dot / 2))
         .count(point => patches.any(patch => patch.signed_distance(point) < -0.05))
       if swept >= 4 { expect style.background == swept_background }
 
-      // At the edge, a cell has the shading's dots, unless a line takes their place.
-      is_line = Ink.all.any(ink => ink is not :blank | :lane and ink.color == style.color)
-      if swept > 0 { expect glyph != ' ' and (style.color == shading or is_line) }
+      // At the edge, a cell is shaded too, even if a line runs through it.
+      if swept > 0 { expect glyph != ' ' and is_shaded(style) }
     }
   }
 }
@@ -104,10 +109,6 @@ fn uses(frame: Frame, ink: Ink) -> Bool {
   frame.runs().any(row => row.any(run => run.style.color == ink.color))
 }
 
-fn is_shaded(style: Style) -> Bool {
-  style.background == swept_background or style.color == shading
-}
-
 // A straight run east, which ends on the lot.
 fn straight_run(feet: Tenths) -> Plan {
   var plan = Plan { ..Plan.blank(), moves: [Move { gear: :forward, distance: feet }] }
@@ -124,6 +125,45 @@ test "a mile of path is shaded when all of it is in view" {
   expect picture(straight_run(5280), smallest_map)
     .runs()
     .any(row => row.any(run => is_shaded(run.style)))
+}
+
+// Returns the styles of the cells that are within a dot of a point.
+fn styles_around(frame: Frame, camera: Camera, point: Vector) -> List<Style> {
+  grid = Raster(frame.columns, frame.rows, camera.center, camera.span)
+  rows = frame.runs().map(runs => cells(runs))
+  List
+    .filled_by(9, at => point + vec2(F64(at % 3 - 1), F64(at / 3 - 1)) * grid.feet_per_dot)
+    .filter_map(near => grid.cell_of(near))
+    .map(((column, row)) => rows[row][column].1)
+}
+
+type FeetPerDot = Int where 1 <= it <= 500
+
+// It looks at the point from this far out, on a map of 20 by 9 cells, and is up to a cell off it.
+data View { scale: FeetPerDot, east: i8, north: i8 }
+
+fn View.camera(self, point: Vector) -> Camera {
+  offset = vec2(F64(@east), F64(@north)) / 64.0
+  Camera { center: point + offset * F64(@scale), span: vec2(40.0, 36.0) * F64(@scale) }
+}
+
+test "however far out the map is zoomed, the shading has no breaks" (
+  rig: Rig,
+  heading: Heading,
+  gear: Gear,
+  view: View,
+) {
+  start = Start { ..Plan.blank().start, heading }
+  plan = Plan { ..Plan.blank(), rig, start, moves: [Move { gear, distance: 5280 }] }
+  angle = F64(heading).to_radians()
+  ahead = vec2(angle.sin(), angle.cos()) * if gear is :forward { 1.0 } else { -1.0 }
+  camera = view.camera(ahead * 2640.0)
+  var frame = Frame.new((20, 9))
+  draw(edit frame, plan, review(plan), camera, Overlay { move: 0, rolled: 0.0 })
+  for dots in -4..=4 {
+    point = ahead * F64(2640 + dots * view.scale)
+    expect styles_around(frame, camera, point).any(style => is_shaded(style))
+  }
 }
 
 test "the map has names and a scale, and shows a hit in its own color" {
