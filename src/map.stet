@@ -96,7 +96,8 @@ fn draw(edit frame: Frame, plan: Plan, checked: Review, camera: Camera, overlay:
 // axle.
 fn sweep(edit raster: Raster, leg: Leg, track: Ink) {
   // No point moves more than a stride between two stamps, so none gets more than half a stride from
-  // the nearer one. Each stamp is grown by that much.
+  // the nearer one. Each stamp is grown by that much. It's also at least a dot wide, or it could
+  // pass between two rows of dots.
   stride = raster.feet_per_dot / 2.0
   (window, speed) = (raster.window(), leg.top_speed())
   var rolled = 0.0
@@ -105,7 +106,8 @@ fn sweep(edit raster: Raster, leg: Leg, track: Ink) {
     footprint = Footprint(leg.rig, pose)
     var out_of_sight = F64.infinity()
     for shape in footprint.outline() {
-      raster.shade(shape.grown(stride / 2.0))
+      stamp = shape.grown(stride / 2.0)
+      raster.shade(Shape { ..stamp, half_width: max(stamp.half_width, raster.feet_per_dot / 2.0) })
       out_of_sight = min(out_of_sight, window.gap(shape))
     }
 

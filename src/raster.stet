@@ -155,8 +155,9 @@ fn Raster.cell(self, column: Int, row: Int) -> (Char, Style) {
     if dot.is_paved { paved |= bit }
   }
 
+  // Lines take the place of the shading's dots, so behind them only the background can show it.
   is_mostly_swept = swept.count_ones() >= 4
-  background = if is_mostly_swept {
+  background = if is_mostly_swept or (swept != 0 and lines != 0) {
     swept_ground
   } else if paved.count_ones() >= 4 {
     pavement
