@@ -175,6 +175,13 @@ test "the map has names and a scale, and shows a hit in its own color" {
   expect uses(picture(plan), :hit)
 }
 
+test "a hydrant that's hit is on the map" {
+  var plan = straight_run(300)
+  at = Point { x: 100, y: 0 }
+  _ = plan.park.add_obstacle(:tree, Strip { from: at, to: at, width: 1 })
+  expect uses(picture(plan, smallest_map), :hit)
+}
+
 test "the cache draws again when the plan, the camera, the overlay or the size changes" {
   var document = Document(sample.plan()), cache = Cache.new(), frame = Frame.new((60, 20))
   var camera = overview(sample.plan(), document.checked.value)
