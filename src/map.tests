@@ -1,7 +1,7 @@
 import vectors { vec2 }
 import extra/tui { Color, Run }
 import ./model
-import ./park { Strip }
+import ./park { Kind, Strip }
 import ./path { Gear, Heading, Move, Start }
 import ./rig { Rig }
 import ./route { follow }
@@ -180,6 +180,23 @@ test "a hydrant that's hit is on the map" {
   at = Point { x: 100, y: 0 }
   _ = plan.park.add_obstacle(:tree, Strip { from: at, to: at, width: 1 })
   expect uses(picture(plan, smallest_map), :hit)
+}
+
+test "an obstacle in view is on the map, however small it is and however far out" (
+  kind: Kind,
+  run: i8,
+  rise: i8,
+  width: u8,
+  view: View,
+) {
+  // It's too far from the rig to be touched, and nothing else has a removable obstacle's color.
+  from = Point { x: 20_000, y: 20_000 }
+  to = from.moved(Tenths.units(Int(run)), Tenths.units(Int(rise))) else panic("it's on the map")
+  strip = Strip { from, to, width: Tenths.units(1 + Int(width)) }
+  var plan = Plan.blank(), frame = Frame.new((20, 9))
+  plan.park.obstacles.push(Obstacle { name: "Some thing", kind, strip, is_removable: true })
+  draw(edit frame, plan, review(plan), view.camera(from.vector()), Overlay { move: 0, rolled: 0.0 })
+  expect uses(frame, :removable)
 }
 
 test "the cache draws again when the plan, the camera, the overlay or the size changes" {
