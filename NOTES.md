@@ -29,6 +29,7 @@ SPEC.md is silent on these. Each says what the program does today.
 - A new fence is removable, and a new home or tree is fixed. A tree that's drawn with a length is a hedge.
 - Each thing that's drawn is one obstacle, so a fence comes down whole. Draw it in sections to take down less.
 - A dot of the map is shaded if the rig covers its middle. Zoomed far out, the shading is never drawn narrower than a dot. A character cell that has both a line and a shaded dot shows the line on the shading's background.
+- A thing that's smaller than a dot is drawn as one dot or a few.
 - A close call is a miss by under 3 ft. It's measured at the checked points, so the true gap may be up to 0.05 ft less.
 - A final gap is from the home's walls, without the tongue or the truck, and is rounded down. A neighbor is anything within 30 ft, and the nearest home however far it is.
 - A coordinate is within 100,000 ft of the origin, a move is 0.1 ft to a mile long and steers 55° at most, and a thing is 0.1 to 1,000 ft wide. src/rig.stet has the rig's ranges. A key that would pass one is refused with a notice, and a file that does is refused whole.

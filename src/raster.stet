@@ -89,6 +89,11 @@ pub fn Raster.draw(edit self, shape: Shape, ink: Ink) {
       if shape.signed_distance(@ground_at(x, y)).abs() <= half_dot { @mark(x, y, ink) }
     }
   }
+
+  // A shape this small may lie between four dots, and too far from each of them.
+  if max(shape.half_length, shape.half_width) + shape.radius < @feet_per_dot {
+    @plot(shape.center, ink)
+  }
 }
 
 // Paves what's inside the shape's edge. That erases any line there, so lanes join up.
