@@ -11,6 +11,8 @@ const down = "\x1b[B"
 const right = "\x1b[C"
 const left = "\x1b[D"
 
+const not_counted = "Not counting what's held"
+
 // Types the keys, and returns the text on the screen.
 fn press(edit app: App, keys: Str) -> Text {
   var session = ui.Session.new((80, 24))
@@ -116,6 +118,16 @@ test "a thing is moved whole or by either end, and only once it's put down" {
   expect app.plan().park.obstacles[0].strip == strip(0, 0, 10, 0, 0.5)
   _ = press(edit app, "\re{right}e{down}s]\r")
   expect app.plan().park.obstacles[0].strip == strip(0, 0, 15, 5, 1.5)
+}
+
+test "the verdict says that it doesn't count a tree that's being widened" {
+  // The old oak is missed by 1.6 ft, so it's in the way once it's 5 ft wider.
+  var app = App(sample.plan())
+  screen = press(edit app, "1{"\t".repeat(8)}]")
+  expect screen.contains("Old oak") and screen.contains("15 ft wide")
+  expect screen.contains(" PASSES ") and screen.contains(not_counted)
+  entered = press(edit app, "\r")
+  expect entered.contains("FAILS  Old oak is hit") and not entered.contains(not_counted)
 }
 
 test "making a touched fence fixed fails the plan, and deleting it mends that" {
