@@ -198,17 +198,20 @@ const all_keys: List<Text> = [up, down, left, right, "\r", "\t", "\x1b[1;2A", "\
   + " 12345,[]0efghlmnorstuUxz+-".char_list().map(char => "{char}")
 
 // Random keys mostly undo each other, so each is pressed up to three times.
+fn press_at_random(edit app: App, presses: [(u8, u8)]) {
+  for (key, times) in presses {
+    for _ in 0..=times % 3 { _ = press(edit app, all_keys[Int(key) % all_keys.size]) }
+    if app.playback is not none { _ = watch(edit app, 3) }
+  }
+}
+
 test "whatever is typed, the verdict is the plan's, and undo gets the first plan back" (
   presses: List<(u8, u8)>,
   is_blank: Bool,
 ) {
   first = if is_blank { Plan.blank() } else { sample.plan() }
   var app = App(first)
-  for (key, times) in presses.first_items(40) {
-    for _ in 0..=times % 3 { _ = press(edit app, all_keys[Int(key) % all_keys.size]) }
-    if app.playback is not none { _ = watch(edit app, 3) }
-  }
-
+  press_at_random(edit app, presses.first_items(40))
   screen = press(edit app, "\x1b")
   expect screen.contains(" PASSES ") == review(app.plan()).passes()
   var uncached = App { ..app, map_cache: map.Cache.new() }
@@ -220,6 +223,31 @@ test "whatever is typed, the verdict is the plan's, and undo gets the first plan
   expect app.plan() == first
   for _ in 0..undone { expect app.document.redo() }
   expect app.plan() == last
+}
+
+// Selects something in the sample, begins a change with one of the Park tab's keys, and goes on at
+// random. It closes the dialog for a name, if that's open.
+fn partway_through_drawing(thing: u8, tool: u8, presses: [(u8, u8)]) -> App {
+  var app = App(sample.plan())
+  tools = "lhtfome[]".char_list()
+  _ = press(edit app, "1{"\t".repeat(1 + Int(thing) % 16)}{tools[Int(tool) % tools.size]}{up}")
+  press_at_random(edit app, presses.first_items(6))
+  if app.typed_name is not none { _ = press(edit app, "\x1b") }
+  app
+}
+
+test "on any tab, a verdict with no warning is for all that's been drawn" (
+  thing: u8,
+  tool: u8,
+  presses: List<(u8, u8)>,
+  tab: Tab,
+) {
+  var app = partway_through_drawing(thing, tool, presses)
+  screen = press(edit app, "{tab.key}")
+  judged = copy app.plan()
+  _ = press(edit app, "1\r")
+  expect app.plan() == judged or screen.contains(not_counted)
+  expect not press(edit app, "\x1b").contains(not_counted)
 }
 
 test "a screen of any size can be drawn" (columns: u8, rows: u8) {
