@@ -105,6 +105,10 @@ fn verdict(app: App) {
         width: :fill,
       )
     }
+
+    if app.draft is not none {
+      ui.label("Not counting what's held", style: Style { color: :yellow, bold: true })
+    }
   })
 }
 
