@@ -194,6 +194,12 @@ test "an adjustment after an undo can be undone too" {
   expect app.plan().moves == [Move { gear: :forward, distance: 20 }]
 }
 
+test "u takes back a new move, though something is still held on the Park tab" {
+  var app = App(Plan.blank())
+  _ = press(edit app, "h{right}3fu")
+  expect app.plan() == Plan.blank()
+}
+
 const all_keys: List<Text> = [up, down, left, right, "\r", "\t", "\x1b[1;2A", "\x1b[1;2D", "\x1b"]
   + " 12345,[]0efghlmnorstuUxz+-".char_list().map(char => "{char}")
 
