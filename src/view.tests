@@ -256,6 +256,21 @@ test "on any tab, a verdict with no warning is for all that's been drawn" (
   expect not press(edit app, "\x1b").contains(not_counted)
 }
 
+test "u takes back the last thing that was done, whatever was left unfinished before it" (
+  thing: u8,
+  tool: u8,
+  presses: List<(u8, u8)>,
+  change: u8,
+) {
+  var app = partway_through_drawing(thing, tool, presses)
+  before = copy app.plan()
+  changes: List<Text> = ["3f", "3r", "1\x1bt\r", "1\x1bf{up}"]
+  _ = press(edit app, changes[Int(change) % changes.size])
+  expect app.plan() != before or app.draft is not none
+  _ = press(edit app, "u")
+  expect app.plan() == before and app.draft is none
+}
+
 test "a screen of any size can be drawn" (columns: u8, rows: u8) {
   var app = App(sample.plan()), session = ui.Session.new((Int(columns), Int(rows)))
   for tab in Tab.all {
