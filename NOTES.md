@@ -35,6 +35,7 @@ SPEC.md is silent on these. Each says what the program does today.
 - A coordinate is within 100,000 ft of the origin, a move is 0.1 ft to a mile long and steers 55° at most, and a thing is 0.1 to 1,000 ft wide. src/rig.stet has the rig's ranges. A key that would pass one is refused with a notice, and a file that does is refused whole.
 - A measurement that a file's rig leaves out takes its default, which the Rig tab shows.
 - Something that's being drawn, moved or widened is held until Enter puts it down. Until then the verdict is for the plan without that change, and says so on every tab.
+- On the Park tab, `u` first lets go of what's held. An undo on another tab, or any redo, lets go of it too. A new change after an undo leaves nothing to redo.
 - A change is saved within about half a second, and again on the way out. Something that's held and not yet put down isn't saved, and nor is the undo history.
 - If a change can't be saved, because the file can't be written or something else has changed it, the screen says NOT SAVED.
 - On the way out the file is read again, even if every change was saved. If it's gone, it's saved again. If it can't be saved, or something else has changed it, the plan is printed as JSON and the exit code is 2.

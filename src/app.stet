@@ -85,9 +85,9 @@ pub fn App.adjust_setting(edit self, steps: Int) {
   @document.change(Plan { ..@plan(), rig }, @setting.name)
 }
 
-// If something is held, this just lets go of it.
+// If something is held and in sight, this just lets go of it.
 pub fn App.undo(edit self) {
-  if @draft.take() is not none { return }
+  if @tab is :park and @draft.take() is not none { return }
   if @document.undo() { @drop_stale_selection() } else { @notice = "There's nothing to undo." }
 }
 
