@@ -1,8 +1,14 @@
 # Notes
 
 ## Open questions
-SPEC.md is silent on these. Each says what the program does today.
+Each says what the program does today. The first is a limit on one of SPEC.md's rules, and SPEC.md is silent on the rest.
 
+- **Should a very long reverse fail, since it can't be traced exactly?** It doesn't. Backing magnifies any error in the hitch angle about 2.7 times for each towed length (56 ft by default), until even a rounding error shows. Forward 2,000 ft and then back 2,200, both at 3° left, passes with the hitch at 13.8°, where exact arithmetic gives a jackknife. The trace is still a path that a driver could hold by correcting as he goes, as he'd have to in any long reverse. Failing such plans would keep rule 2 to the letter, but refuse some that can be driven.
+- **Should a plan fail if the truck meets its own home?** It doesn't: the hitch limit is all that keeps them apart. With a 3 ft tongue and the other defaults, the truck's rear corner reaches the front wall at 49°, and a turn to 58.7° passes. The alternative is to check that too, though the truck's width includes its mirrors.
+- **Should a plan that can't be saved go to a second file?** It doesn't, as the program may only write the file that it was given. The screen says NOT SAVED, and quitting prints the plan. If the terminal is closed instead, the unsaved changes are lost.
+- **Should `q` ask first if something is still held?** It doesn't. The held change is dropped, and the report is for the plan without it.
+- **Should a copy that only looked quit quietly, if something else has changed the file?** It doesn't. It prints the plan that it read, with no report, and exits with 2.
+- **Should a file have to give every measurement of the rig?** No. One that's left out takes its default, which the Rig tab shows. The report gives only the home's size and overhang, so it doesn't show an assumed truck or hitch limit.
 - **Does a plan have to end on the lot to pass?** Yes. All of the home has to be inside the lot's lines, or a path that went nowhere would pass. The truck and the tongue may stick out.
 - **Does the rig have to stay on the lanes?** No. Lanes are there to steer by. Draw ground that can't be crossed as a fixed obstacle.
 - **Does the truck count in collisions?** Yes, and so does the tongue. The truck's way out, once it's unhitched, isn't planned.
@@ -23,7 +29,7 @@ SPEC.md is silent on these. Each says what the program does today.
 - Distances are in feet and headings are compass headings, each kept to a tenth. A position is feet east and north.
 - The truck's place is the middle of its rear axle. The home starts straight behind it, and what it stands on at the start counts as touched.
 - Left and right are how the front wheels are turned, in reverse too. A move keeps its steering angle, so changing the wheelbase changes its arc.
-- The hitch and the steering may reach their limits exactly. The hitch limit is all that keeps the truck from its own home.
+- The hitch and the steering may reach their limits exactly.
 - Tracing goes on past a hit or a jackknife, so that everything in the way is listed.
 - The tongue counts as a rectangle 6 ft wide, or as wide as the home if that's less.
 - A new fence is removable, and a new home or tree is fixed. A tree that's drawn with a length is a hedge.
@@ -33,7 +39,7 @@ SPEC.md is silent on these. Each says what the program does today.
 - A close call is a miss by under 3 ft. It's measured at the checked points, so the true gap may be up to 0.05 ft less.
 - A final gap is from the home's walls, without the tongue or the truck, and is rounded down. A neighbor is anything within 30 ft, and the nearest home however far it is.
 - A coordinate is within 100,000 ft of the origin, a move is 0.1 ft to a mile long and steers 55° at most, and a thing is 0.1 to 1,000 ft wide. src/rig.stet has the rig's ranges. A key that would pass one is refused with a notice, and a file that does is refused whole.
-- A measurement that a file's rig leaves out takes its default, which the Rig tab shows.
+- A move that a file gives no steering is straight.
 - Something that's being drawn, moved or widened is held until Enter puts it down. Until then the verdict is for the plan without that change, and says so on every tab.
 - On the Park tab, `u` first lets go of what's held. An undo on another tab, or any redo, lets go of it too. A new change after an undo leaves nothing to redo.
 - A change is saved within about half a second, and again on the way out. Something that's held and not yet put down isn't saved, and nor is the undo history.
