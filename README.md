@@ -11,7 +11,7 @@ A plan passes if the rig touches nothing fixed, the hitch and the steering stay 
     tmp/movein my-park.json               # begin a plan, or go on with one
     tmp/movein elm-court.json --report    # just print the report
 
-It needs a terminal of 80 by 24 or more, with a font that has Braille dots. A larger one shows more. Changes are saved as you go, and `q` quits and prints the report. With `--report`, the exit code is 0 if the plan passes and 1 if it fails. It's 2 for an error.
+It needs a terminal of 80 by 24 or more, with a font that has Braille dots. A larger one shows more. Changes are saved as you go, and `q` quits and prints the report. With `--report`, the exit code is 0 if the plan passes and 1 if it fails. It's 2 for an error, or 101 if the report can't be written out.
 
 | Tab | Keys |
 |-|-|
@@ -23,7 +23,7 @@ It needs a terminal of 80 by 24 or more, with a font that has Braille dots. A la
 
 `s` changes the step between 5, 1 and 0.1 feet or degrees. `+`, `-` and `z` zoom, Shift and an arrow scroll, and `u` and `U` undo and redo.
 
-The map is flat, and no wheel slides. So the plan knows nothing of slopes, wires, soft ground, or dollies that move a home sideways.
+The map is flat, and no wheel slides. So the plan knows nothing of slopes, wires, soft ground, or dollies that move a home sideways. Backing magnifies every small error, so in a long reverse the driver has to steer to the path, and can't just hold the printed angles.
 
 ## What's proved
 
@@ -33,7 +33,7 @@ The search skips points that are too far from an obstacle to matter. So the proo
 
 **The verdict**
 - A plan that passes touches no fixed obstacle at any of those points. †
-- No part of the rig is left out of that check. Each obstacle has its drawn length and width, with round ends for a tree or a hedge and square ones for the rest.
+- No part of the rig is left out of that check. Each obstacle has its drawn length and width, with round ends for a tree or a hedge and square ones for the rest. Which way it points is only tested.
 - In a plan that passes, the hitch is within its limit at both ends of every move, no move steers past the lock, and no corner of the home ends more than a millionth of a foot outside its lot.
 - A plan that keeps to those limits and touches nothing fixed does pass.
 - The stored verdict is always that of the current plan, through every edit, undo and redo. The report, the list of problems and the map are only ever made from a plan with its own verdict. The map's cache and the rest of the screen are only tested.
@@ -45,9 +45,9 @@ The search skips points that are too far from an obstacle to matter. So the proo
 - Each final gap is printed beside its own neighbor's name, and is no larger than the measured gap, to a billionth of a foot. Nothing within 30 ft is left out. That the nearest home is listed beyond that is only tested.
 
 **The drawing**
-- Undo and redo lose no version of the plan. A change keeps the plan that it replaces, unless it goes on with the same adjustment.
+- Undo and redo lose no version of the plan. A change keeps the plan that it replaces, unless it goes on with the same adjustment. That the keys do those things is only tested.
 - Only one function can write a file, and `--report` never calls it. It refuses unless the file is missing or has the bytes that are on record as last read or written, and a file that isn't a plan is refused when it's opened. Keeping that record through failed saves is only tested.
-- An editing session never ends without an error unless its last save succeeded. When the saves before it happen, and what a crash leaves, are only tested.
+- An editing session never ends without an error unless its last save succeeded. That a save writes the plan on the screen, when the earlier saves happen, and what a crash leaves are only tested.
 
 ## What's checked at run time
 
@@ -57,9 +57,9 @@ The range of every number and the text of every name are checked when a file is 
 
 The geometry under those proofs is tested: where the rig goes and where its parts lie, the gap between two shapes, the distance outside the lot, that the checked points are close enough and reach the end of each move, and that the hitch bends most at an end of a move.
 
-A separate, slow model of towing has its own shapes and its own way to measure a gap. On generated rigs, paths and obstacles, it's compared with the tracing, the touches, the verdict, the shading, and the fences and final gaps in the printed report. It only follows a few moves of up to twice the towed length, or half of that in reverse, so longer ones are compared with the textbook curves.
+A separate, slow model of towing has its own shapes and its own way to measure a gap. On generated rigs, paths and obstacles, it's compared with the tracing, the touches, the verdict, the shading, and the fences and final gaps in the printed report. It only follows a few moves of up to twice the towed length, or half of that in reverse, so longer ones are compared with the textbook curves. After a reverse of many times the towed length, the traced hitch angle can be far from the exact one (see NOTES.md).
 
-Nothing about the shading is proved. It's tested in the dots and in the cells that reach the screen, from afar and close up.
+Nothing about the shading is proved. It's tested in the dots and in the cells that reach the screen, from close up to 500 ft a dot. So is that an obstacle in view is drawn, however small it is.
 
 The rest of the report's wording, the screen, the keys and saving are tested too, the last with a failing disk, signals, a kill, two copies on one file, and a file that's removed or written over.
 
