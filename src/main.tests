@@ -54,6 +54,34 @@ test "--report prints the report, and its exit code is the verdict" with scenari
   })
 }
 
+// A plan's file, for a left turn and then a straight pull in an empty park.
+fn turn_in_the_open(measurements: Str) -> Text {
+  """
+    \{
+      "rig": \{{measurements}},
+      "park": \{
+        "lot": \{"from": \{"x": 0, "y": -500}, "to": \{"x": 0, "y": 500}, "width": 1000},
+        "lanes": [],
+        "obstacles": []
+      },
+      "start": \{"at": \{"x": 0, "y": 0}, "heading": 0},
+      "moves": [
+        \{"gear": "forward", "distance": 30, "steering": 30},
+        \{"gear": "forward", "distance": 100}
+      ]
+    }
+    """
+}
+
+test "--report exits with 1 if the truck meets the home" with scenarios {
+  scenarios.run(main, autostart: false, () => {
+    write_file("short.json", turn_in_the_open(`"tongue": 3`))
+    write_file("usual.json", turn_in_the_open(`"tongue": 4`))
+    expect run_command("short.json --report").exit_code == 1
+    expect run_command("usual.json --report").exit_code == 0
+  })
+}
+
 test "quitting saves the plan and prints its report" with scenarios {
   scenarios.run(main, autostart: false, () => {
     app = start("park.json --sample")

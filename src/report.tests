@@ -57,6 +57,72 @@ test "every problem is given, in the order of the moves" {
   ]
 }
 
+// The rig starts at the origin facing north, in an empty park, and ends by pulling 100 ft straight.
+fn plan_in_the_open(rig: Rig, moves: List<Move>) -> Plan {
+  lot = park.Strip { from: Point { x: 0, y: -500 }, to: Point { x: 0, y: 500 }, width: 1000 }
+  Plan {
+    rig,
+    park: park.Park { lot, lanes: [], obstacles: [] },
+    start: path.Start { at: Point { x: 0, y: 0 }, heading: 0 },
+    moves: moves + [Move { gear: :forward, distance: 100 }],
+  }
+}
+
+fn problems_in_the_open(rig: Rig, moves: List<Move>) -> List<Text> {
+  plan = plan_in_the_open(rig, moves)
+  problems(plan, review(plan))
+}
+
+fn turn(distance: path.Distance, steering: path.Steering) -> Move {
+  Move { gear: :forward, distance, steering }
+}
+
+const short_tongue = Rig { tongue: 3 }
+
+const meets_in_move_1 =
+  "In move 1, the truck meets the home, as it does once the hitch is bent 46.4°"
+
+test "a plan fails if the truck's rear corner meets the home's front wall" {
+  steering: path.Steering = each(30.0, -30.0)
+  expect report_of(plan_in_the_open(short_tongue, [turn(30, steering)]))
+    .starts_with("THE PLAN FAILS")
+  expect problems_in_the_open(short_tongue, [turn(30, steering)]) == [meets_in_move_1]
+  expect problems_in_the_open(Rig {}, [turn(30, steering)]).is_empty()
+}
+
+test "the truck meets the home when the gap is under a tenth of a foot" {
+  // The gaps are 0.118 ft and 0.073 ft.
+  expect problems_in_the_open(short_tongue, [turn(20.5, 30)]).is_empty()
+  expect problems_in_the_open(short_tongue, [turn(21, 30)]) == [meets_in_move_1]
+}
+
+test "the truck can meet the home in reverse" {
+  (ahead, back) = (turn(10, 0), Move { gear: :reverse, distance: 18, steering: -30 })
+  expect problems_in_the_open(short_tongue, [ahead, back])
+    == ["In move 2, the truck meets the home, as it does once the hitch is bent 46.4°"]
+  expect problems_in_the_open(short_tongue, [ahead, Move { ..back, distance: 15 }]).is_empty()
+}
+
+test "the truck's side can meet the home's front corner" {
+  rig = Rig { tongue: 5, hitch_limit: 120 }
+  expect problems_in_the_open(rig, [turn(35, 40)])
+    == ["In move 1, the truck meets the home, as it does once the hitch is bent 96.2°"]
+  expect problems_in_the_open(rig, [turn(30, 40)]).is_empty()
+}
+
+test "a meeting is given once, after its move's hitch line and before its hits" {
+  first = "In move 1, the hitch is bent 79.1°, past its limit of 70°"
+  second = "In move 2, the hitch is bent 79.1°, past its limit of 70°"
+  expect problems_in_the_open(short_tongue, [turn(40, 30)]) == [first, meets_in_move_1, second]
+
+  var plan = plan_in_the_open(short_tongue, [turn(40, 30)])
+  trunk = Point { x: 0, y: 20 }
+  _ = plan.park.add_obstacle(:tree, park.Strip { from: trunk, to: trunk, width: 2 })
+  lines = problems(plan, review(plan))
+  expect lines.size == 4 and lines[2].starts_with("Tree 1 is hit by the truck")
+  expect (lines[0], lines[1], lines[3]) == (first, meets_in_move_1, second)
+}
+
 // The lines under a title of the printed report.
 fn lines_under(title: Str, report: Str) -> List<Text> {
   rest = report.cut_text("\n\n{title}\n").1 else panic("there's no {title}")

@@ -77,6 +77,26 @@ fn strip(x1: Tenths, y1: Tenths, x2: Tenths, y2: Tenths, width: Tenths) -> Strip
   Strip { from: Point { x: x1, y: y1 }, to: Point { x: x2, y: y2 }, width }
 }
 
+// A turn at 30° left and then a straight pull, in an empty park, with the turn selected.
+fn turning(tongue: Tenths, distance: Tenths) -> App {
+  var plan = Plan.blank()
+  plan.rig.tongue = tongue
+  plan.park.lot = strip(0, -500, 0, 500, 1000)
+  plan.start.heading = 0
+  plan.moves = [
+    Move { gear: :forward, distance, steering: 30 },
+    Move { gear: :forward, distance: 100 },
+  ]
+  App { ..App(plan), move: 1 }
+}
+
+test "the screen says that the truck meets the home, and marks the first move in which it does" {
+  var app = turning(tongue: 3, distance: 30)
+  screen = press(edit app, "")
+  expect screen.contains("FAILS  In move 1, the truck meets the home, as it does once the hitch")
+  expect screen.contains("!1 Fwd 30 ft") and screen.contains(" 2 Fwd 100 ft")
+}
+
 test "lanes, homes, trees, fences and the lot are drawn from the cursor" {
   var app = App(Plan.blank())
   _ = press(edit app, "l{right}{right}\r{up}h{up}{up}]\rt\rf{left}\rf{left}\ro{down}[\r")
