@@ -16,6 +16,21 @@ pub fn Snapshot.gap(self, patch: Patch) -> F64 {
   min(@home.gap(patch), min(@truck.gap(patch), @tongue.gap(patch)))
 }
 
+// The tongue doesn't count.
+pub fn Snapshot.truck_to_home(self) -> F64 { @truck.gap(@home) }
+
+// Bends the hitch a tenth of a degree at a time, and returns the last bend before the truck is under
+// a tenth of a foot from the home.
+pub fn meeting_angle(rig: Rig) -> Tenths? {
+  for tenths in 0..1800 {
+    truck = facing((F64(tenths + 1) / 10.0).to_radians())
+    bent = snapshot(rig, 0, vec2(0.0, 0.0), truck, facing(0.0))
+    if bent.truck_to_home() < 0.1 - 1e-9 { return Tenths.units(tenths) }
+  }
+
+  none
+}
+
 pub fn least_gap(snapshots: [Snapshot], patch: Patch) -> F64 {
   var least = F64.infinity()
   for each in snapshots {

@@ -123,6 +123,76 @@ test "a meeting is given once, after its move's hitch line and before its hits" 
   expect (lines[0], lines[1], lines[3]) == (first, meets_in_move_1, second)
 }
 
+fn meeting_lines(plan: Plan) -> List<Text> {
+  problems(plan, review(plan)).filter(line => line.contains("meets the home"))
+}
+
+fn meeting_line(move: Size, angle: Tenths) -> Text {
+  "In move {move}, the truck meets the home, as it does once the hitch is bent {brief(angle)}°"
+}
+
+test "a plan fails where the plain model's truck first meets its home, and nowhere else" (
+  any_rig: Rig,
+  any_moves: List<Move>,
+) {
+  rig = Rig { ..any_rig, hitch_limit: 120, steering_lock: 55 }
+  moves = model.comparable_moves(rig, any_moves.first_items(3))
+  plan = Plan { ..plan_in_the_open(rig, []), moves }
+  snapshots = model.drive(rig, plan.start, moves)
+  angle = model.meeting_angle(rig) else {
+    expect meeting_lines(plan).is_empty()
+    return
+  }
+
+  // The two tracings differ a little, so they may be a move apart on a near thing.
+  lines = meeting_lines(plan)
+  bent = snapshots.filter(each => each.hitch_degrees > F64(angle) - 0.01)
+  if snapshots.first_where(each => each.truck_to_home() < 0.095) is some(met) {
+    expect not review(plan).passes()
+    expect bent.any(each => each.move <= met.move and lines == [meeting_line(each.move, angle)])
+  } else if bent.is_empty() {
+    expect lines.is_empty()
+  }
+}
+
+// The turn is cut to the tenth of a foot, and then taken back, so the rig ends straight.
+test "for any rig, the verdict turns at the step where the plain model's truck meets its home" (
+  any_rig: Rig,
+  gear: path.Gear,
+  is_left: Bool,
+) {
+  rig = Rig { ..any_rig, hitch_limit: 120, steering_lock: 55 }
+  angle = model.meeting_angle(rig) else return
+  out = Move { gear, distance: 100, steering: if is_left { 55 } else { -55 } }
+  snapshots = model.drive(rig, Plan.blank().start, [out])
+
+  // A corner that barely reaches the wall can brush it between two steps, which only the bend
+  // shows.
+  brushed = F64(angle) + 0.11
+  first = snapshots.find_where(each => each.truck_to_home() < 0.1 or each.hitch_degrees > brushed)
+    else return
+  for step in max(first - 1, 1)..=first {
+    move = Move { ..out, distance: Tenths.units(step) }
+    plan = plan_in_the_open(rig, [move, Move { ..move, gear: gear.opposite }])
+    reached = snapshots[step]
+    if reached.truck_to_home() < 0.099 or reached.hitch_degrees > brushed {
+      expect not review(plan).passes() and meeting_lines(plan) == [meeting_line(1, angle)]
+    } else if reached.truck_to_home() > 0.101 {
+      expect meeting_lines(plan).is_empty()
+      expect review(plan).passes() or reached.hitch_degrees > 119.99
+    }
+  }
+}
+
+test "a truck that swings all the way round has met the home, unless it's too short to reach" {
+  // The truck's front corners are 10 ft from the hitch, and the home's wall is the tongue's length.
+  tongue: Tenths = each(10.0, 10.1)
+  rig = Rig { tongue, tail: 0, wheelbase: 8, nose: 0, truck_width: 12 }
+  plan = Plan { ..plan_in_the_open(rig, []), moves: [turn(60, 40)] }
+  expect model.drive(rig, plan.start, plan.moves).last()?.truck_to_home() is some(gap) and gap > 1.0
+  expect meeting_lines(plan) == if tongue == 10 { [meeting_line(1, 135)] } else { [] }
+}
+
 // The lines under a title of the printed report.
 fn lines_under(title: Str, report: Str) -> List<Text> {
   rest = report.cut_text("\n\n{title}\n").1 else panic("there's no {title}")
