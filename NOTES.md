@@ -4,7 +4,6 @@
 Each says what the program does today. The first is a limit on one of SPEC.md's rules, and SPEC.md is silent on the rest.
 
 - **Should a very long reverse fail, since it can't be traced exactly?** It doesn't. Backing magnifies any error in the hitch angle about 2.7 times for each towed length (56 ft by default), until even a rounding error shows. Forward 2,000 ft and then back 2,200, both at 3° left, passes with the hitch at 13.8°, where exact arithmetic gives a jackknife. The trace is still a path that a driver could hold by correcting as he goes, as he'd have to in any long reverse. Failing such plans would keep rule 2 to the letter, but refuse some that can be driven.
-- **Should a plan fail if the truck meets its own home?** It doesn't: the hitch limit is all that keeps them apart. With a 3 ft tongue and the other defaults, the truck's rear corner reaches the front wall at 49°, and a turn to 58.7° passes. The alternative is to check that too, though the truck's width includes its mirrors.
 - **Should a plan that can't be saved go to a second file?** It doesn't, as the program may only write the file that it was given. The screen says NOT SAVED, and quitting prints the plan. If the terminal is closed instead, the unsaved changes are lost.
 - **Should `q` ask first if something is still held?** It doesn't. The held change is dropped, and the report is for the plan without it.
 - **Should a copy that only looked quit quietly, if something else has changed the file?** It doesn't. It prints the plan that it read, with no report, and exits with 2.
@@ -20,16 +19,19 @@ Each says what the program does today. The first is a limit on one of SPEC.md's 
 1. A plan never passes if the rig hits something fixed, anywhere along the path, even with just the rear overhang.
 2. A plan never passes if the hitch bends past its limit, going forward or in reverse.
 3. Everything removable that gets touched is listed to take down exactly once, and nothing else is.
-4. A plan that can be driven, hits nothing fixed and ends on the lot does pass.
+4. A plan that can be driven, keeps the truck off the home, hits nothing fixed and ends on the lot does pass.
 5. All the ground that the rig sweeps is shaded, and no final gap is printed larger than it is.
 6. The verdict that I see is for the plan that I see.
 7. My drawing isn't lost, and a file that holds something else is never written over.
+8. A plan never passes if the truck meets the home anywhere along the path, in either gear.
 
 ## Other rules
 - Distances are in feet and headings are compass headings, each kept to a tenth. A position is feet east and north.
 - The truck's place is the middle of its rear axle. The home starts straight behind it, and what it stands on at the start counts as touched.
 - Left and right are how the front wheels are turned, in reverse too. A move keeps its steering angle, so changing the wheelbase changes its arc.
 - The hitch and the steering may reach their limits exactly.
+- The truck meets the home when they touch, with the truck at its full width and the tongue left out. The rig's meeting angle is the least bend of the hitch at which they do, and some rigs have none. It's printed rounded down to a tenth, but the verdict goes by the gap itself.
+- A meeting is one problem, for the first move in which it happens. It comes after that move's hitch line and before its hits, and only that move is marked for it.
 - Tracing goes on past a hit or a jackknife, so that everything in the way is listed.
 - The tongue counts as a rectangle 6 ft wide, or as wide as the home if that's less.
 - A new fence is removable, and a new home or tree is fixed. A tree that's drawn with a length is a hedge.

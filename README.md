@@ -2,7 +2,7 @@
 
 Will the home on order get to its lot? Draw the park's lanes, homes, trees and fences, and lay a path for the truck out of forward and reverse arcs. The program traces the trailing home, shades the ground that it sweeps, and says after every key whether the plan passes. Its report has the maneuver, the fences to take down, the close calls and the final gaps to the neighbors.
 
-A plan passes if the rig touches nothing fixed, the hitch and the steering stay within their limits, and the home ends inside its lot.
+A plan passes if the rig touches nothing fixed, the truck never meets the home, the hitch and the steering stay within their limits, and the home ends inside its lot.
 
 ## Running it
 
@@ -35,7 +35,8 @@ The search skips points that are too far from an obstacle to matter. So the proo
 - A plan that passes touches no fixed obstacle at any of those points. †
 - No part of the rig is left out of that check. Each obstacle has its drawn length and width, with round ends for a tree or a hedge and square ones for the rest. Which way it points is only tested.
 - In a plan that passes, the hitch is within its limit at both ends of every move, no move steers past the lock, and no corner of the home ends more than a millionth of a foot outside its lot.
-- A plan that keeps to those limits and touches nothing fixed does pass.
+- In a plan that passes, the truck is a tenth of a foot from the home, to within rounding, at every bend of the hitch up to the greatest at either end of any move. That takes as given that once they meet, they stay met until a front corner of the truck points straight at the home, and that they meet there if they do anywhere beyond. That's only tested.
+- A plan that keeps to those limits, keeps the truck off the home and touches nothing fixed does pass.
 - The stored verdict is always that of the current plan, through every edit, undo and redo. The report, the list of problems and the map are only ever made from a plan with its own verdict. The map's cache and the rest of the screen are only tested.
 
 **The report**
@@ -57,7 +58,7 @@ The range of every number and the text of every name are checked when a file is 
 
 The geometry under those proofs is tested: where the rig goes and where its parts lie, the gap between two shapes, the distance outside the lot, that the checked points are close enough and reach the end of each move, and that the hitch bends most at an end of a move.
 
-A separate, slow model of towing has its own shapes and its own way to measure a gap. On generated rigs, paths and obstacles, it's compared with the tracing, the touches, the verdict, the shading, and the fences and final gaps in the printed report. It only follows a few moves of up to twice the towed length, or half of that in reverse, so longer ones are compared with the textbook curves. After a reverse of many times the towed length, the traced hitch angle can be far from the exact one (see NOTES.md).
+A separate, slow model of towing has its own shapes and its own way to measure a gap. On generated rigs, paths and obstacles, it's compared with the tracing, the touches, the meeting angle, the move in which the truck first meets the home, the verdict, the shading, and the fences and final gaps in the printed report. It only follows a few moves of up to twice the towed length, or half of that in reverse, so longer ones are compared with the textbook curves. After a reverse of many times the towed length, the traced hitch angle can be far from the exact one (see NOTES.md).
 
 Nothing about the shading is proved. It's tested in the dots and in the cells that reach the screen, from close up to 500 ft a dot. So is that an obstacle in view is drawn, however small it is.
 

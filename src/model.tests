@@ -19,8 +19,8 @@ pub fn Snapshot.gap(self, patch: Patch) -> F64 {
 // The tongue doesn't count.
 pub fn Snapshot.truck_to_home(self) -> F64 { @truck.gap(@home) }
 
-// Bends the hitch a tenth of a degree at a time, and returns the last bend before the truck is under
-// a tenth of a foot from the home.
+// Bends the hitch a tenth of a degree at a time, and returns the last bend before the truck is
+// under a tenth of a foot from the home.
 pub fn meeting_angle(rig: Rig) -> Tenths? {
   for tenths in 0..1800 {
     truck = facing((F64(tenths + 1) / 10.0).to_radians())

@@ -1,6 +1,7 @@
 // Puts a reviewed plan into words.
 import ./clearance { Approach, Gap, in_feet, is_rounded_down, nearest_part, rolled_at, round_down }
 import ./geometry { Vector, to_compass }
+import ./meeting { meeting_angle }
 import ./park { Obstacle }
 import ./path { Move }
 import ./plan { Plan }
@@ -58,7 +59,11 @@ pub fn problems(plan: Plan, checked: Review) -> List<Text> {
 
   // The screen says PASSES if there are none.
   claim result.is_empty() == checked.passes()
-  claim result.size >= checked.oversteered.size + checked.jackknifes.size + checked.hits.size
+  claim result.size
+    >= checked.oversteered.size
+      + checked.jackknifes.size
+      + checked.hits.size
+      + (if checked.meeting is none { 0 } else { 1 })
 
   var found = List<(Size, Text)>()
   for index in checked.oversteered {
@@ -67,10 +72,16 @@ pub fn problems(plan: Plan, checked: Review) -> List<Text> {
   }
 
   for move in checked.jackknifes {
-    leg = checked.legs[move]
-    worst = degrees_up(max(leg.pose(0.0).hitch_degrees(), leg.end().hitch_degrees()))
+    worst = degrees_up(checked.legs[move].greatest_bend())
     limit = brief(plan.rig.hitch_limit)
     found.push((move, "In move {move}, the hitch is bent {worst}°, past its limit of {limit}°"))
+  }
+
+  if checked.meeting is some(move) {
+    angle = brief(meeting_angle(plan.rig) else panic("they meet at some angle"))
+    found.push(
+      (move, "In move {move}, the truck meets the home, as it does once the hitch is bent {angle}°")
+    )
   }
 
   for index in checked.hits {

@@ -3,6 +3,7 @@ import ./clearance {
   Approach, Gap, gap_at, is_gradual, keeps_away, last_tick, nearest_approach, round_down,
 }
 import ./geometry { Shape }
+import ./meeting { closes_steadily, meets_by, stays_clear }
 import ./park { Obstacle }
 import ./plan { Plan }
 import ./route { Leg, follow }
@@ -22,6 +23,8 @@ pub type Review {
   pub readonly take_down: List<Size>,
   // The legs in which the hitch is past its limit.
   pub readonly jackknifes: List<Size>,
+  // The first leg in which the truck meets the home.
+  pub readonly meeting: Size?,
   // The moves that steer past the truck's lock.
   pub readonly oversteered: List<Size>,
   // How far the parked home sticks out of the lot, in feet.
@@ -31,14 +34,22 @@ pub type Review {
 pub fn Review.is_on_lot(self) -> Bool { @off_lot <= 1e-6 }
 
 pub fn Review.passes(self) -> Bool {
-  claim result == (@off_lot <= 1e-6 and @hits.size + @jackknifes.size + @oversteered.size == 0)
+  claim result
+    == (@off_lot <= 1e-6
+      and @meeting is none
+      and @hits.size + @jackknifes.size + @oversteered.size == 0)
 
-  @hits.is_empty() and @jackknifes.is_empty() and @oversteered.is_empty() and @is_on_lot()
+  @hits.is_empty()
+    and @jackknifes.is_empty()
+    and @meeting is none
+    and @oversteered.is_empty()
+    and @is_on_lot()
 }
 
-// Whether this leg has a fault, or the first contact with a fixed obstacle.
+// Whether this leg has a fault, or the first contact with the home or with a fixed obstacle.
 pub fn Review.has_fault_in(self, move: Size) -> Bool {
   @jackknifes.has(move)
+    or @meeting == move
     or @oversteered.any(index => index + 1 == move)
     or @hits.any(index => @approaches[index]?.move == move)
 }
@@ -69,6 +80,7 @@ spec fn ends_are_within(leg: Leg, limit: Tenths) -> Bool {
 
 spec fn can_be_driven(plan: Plan, legs: [Leg]) -> Bool {
   legs.all(leg => ends_are_within(leg, plan.rig.hitch_limit))
+    and legs.all(leg => not meets_by(plan.rig, leg.greatest_bend()))
     and plan.moves.all(move => -plan.rig.steering_lock <= move.steering <= plan.rig.steering_lock)
 }
 
@@ -126,6 +138,11 @@ pub fn review(plan: Plan) -> Review {
     }
   }
 
+  // In a plan that passes, the truck is a tenth of a foot from the home at every bend of the hitch.
+  claim if result.passes() and closes_steadily(plan.rig) {
+    every leg in result.legs { stays_clear(plan.rig, leg.greatest_bend()) }
+  }
+
   // A plan that passes leaves no corner of the home outside its lot.
   spec lot = plan.park.lot.square_ended()
   spec last = result.legs[plan.moves.size]
@@ -162,6 +179,12 @@ pub fn review(plan: Plan) -> Review {
     index < result.legs.size and not result.legs[index].keeps_hitch_within(plan.rig.hitch_limit)
   }
 
+  claim if result.meeting is some(first) {
+    first < result.legs.size
+      and meets_by(plan.rig, result.legs[first].greatest_bend())
+      and every move in 0..first { not meets_by(plan.rig, result.legs[move].greatest_bend()) }
+  }
+
   claim every index in result.oversteered {
     index < plan.moves.size and plan.moves[index].steering.abs() > plan.rig.steering_lock
   }
@@ -173,6 +196,7 @@ pub fn review(plan: Plan) -> Review {
     hits: touched(plan.park.obstacles, approaches, are_removable: false),
     take_down: touched(plan.park.obstacles, approaches, are_removable: true),
     jackknifes: positions(legs.map(leg => not leg.keeps_hitch_within(plan.rig.hitch_limit))),
+    meeting: legs.find_where(leg => meets_by(plan.rig, leg.greatest_bend())),
     oversteered: positions(plan.moves.map(move => move.steering.abs() > plan.rig.steering_lock)),
     off_lot: plan.park.lot.square_ended().overreach(parked_home(legs)),
     legs,

@@ -110,7 +110,7 @@ test "a close call is a miss by under 3 ft" {
 type Slack = Int where -1 <= it <= 4
 
 // The lot and the hitch limit are fitted to the model, so that the verdict is a near thing.
-test "a plan passes just when the plain model keeps its hitch limit and ends on its lot" (
+test "a plan passes just when the plain model keeps its hitch limit, misses its home and ends on its lot" (
   any_rig: Rig,
   heading: Heading,
   any_moves: List<Move>,
@@ -136,9 +136,11 @@ test "a plan passes just when the plain model keeps its hitch limit and ends on 
   checked = review(Plan { rig, park: Park { lot, lanes: [], obstacles: [] }, start, moves })
   expect checked.off_lot.is_near(plain.lot(lot).overreach(home), 0.005)
   outside = home.corners.map(corner => plain.lot(lot).signed_distance(corner))
-  if bend > F64(limit) + 0.01 or outside.any(feet => feet > 0.005) {
+  meets = snapshots.any(each => each.truck_to_home() < 0.095)
+  safe_bend = min(limit, model.meeting_angle(rig) else limit)
+  if bend > F64(limit) + 0.01 or meets or outside.any(feet => feet > 0.005) {
     expect not checked.passes()
-  } else if bend < F64(limit) - 0.01 and outside.all(feet => feet < -0.005) {
+  } else if bend < F64(safe_bend) - 0.01 and outside.all(feet => feet < -0.005) {
     expect checked.passes()
   }
 }

@@ -171,9 +171,16 @@ pub fn Leg.end(self) -> Pose { @pose(@distance) }
 pub fn Leg.footprint(self, rolled: F64) -> Footprint { Footprint(@rig, @pose(rolled)) }
 
 // On one arc the hitch angle only ever changes in one direction, so it's greatest at an end.
-pub fn Leg.keeps_hitch_within(self, limit: Tenths) -> Bool {
-  @pose(0.0).hitch_degrees() <= F64(limit) and @end().hitch_degrees() <= F64(limit)
+pub fn Leg.greatest_bend(self) -> F64 {
+  spec first = @pose(0.0).hitch_angle.abs().to_degrees()
+  spec last = @pose(@distance).hitch_angle.abs().to_degrees()
+  claim not (result < first) and not (result < last)
+  claim result.is_nan() or result == first or result == last
+
+  max(@pose(0.0).hitch_degrees(), @end().hitch_degrees())
 }
+
+pub fn Leg.keeps_hitch_within(self, limit: Tenths) -> Bool { @greatest_bend() <= F64(limit) }
 
 // The most that any point of the rig moves for each foot that the truck's rear axle rolls.
 pub fn Leg.top_speed(self) -> F64 {
