@@ -3,7 +3,9 @@ import extra/term_ui as ui
 import extra/tui { Style }
 import ./app { App }
 import ./controls
+import ./meeting { meeting_angle, meets_by }
 import ./report
+import ./rig { Rig }
 import ./units { brief }
 
 const frame_time = 50ms
@@ -51,9 +53,16 @@ pub fn show(app: App) {
   ui.label("Truck at {report.position(pose.axle)}")
   ui.label("Truck heading {report.compass(pose.heading)}°")
   ui.label("Home heading  {report.compass(pose.heading - pose.hitch_angle)}°")
-  limit = app.plan().rig.hitch_limit
-  ui.label("Hitch {report.degrees_up(pose.hitch_degrees())}° of {brief(limit)}°", style: Style {
-    color: if pose.hitch_degrees() > F64(limit) { :red } else { :usual },
+  show_hitch(app.plan().rig, pose.hitch_degrees())
+}
+
+// The meeting angle takes the limit's place if it's less. It's rounded down, so it can't decide the
+// color.
+fn show_hitch(rig: Rig, bend: F64) {
+  limit = min(rig.hitch_limit, meeting_angle(rig) else rig.hitch_limit)
+  is_too_far = bend > F64(rig.hitch_limit) or meets_by(rig, bend)
+  ui.label("Hitch {report.degrees_up(bend)}° of {brief(limit)}°", style: Style {
+    color: if is_too_far { :red } else { :usual },
   })
 }
 

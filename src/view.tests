@@ -97,6 +97,34 @@ test "the screen says that the truck meets the home, and marks the first move in
   expect screen.contains("!1 Fwd 30 ft") and screen.contains(" 2 Fwd 100 ft")
 }
 
+// The Path tab's line about the hitch, and whether it's red.
+fn hitch_line(take app: App) -> (Text, Bool) {
+  var session = ui.Session.new((80, 24))
+  frame = session.render((edit provider) => with ui.View = edit provider { show(edit app) })
+  runs = frame.runs().flat_map(row => row.filter(run => run.text.contains("Hitch ")))
+  [run] = runs else panic("there's one line about the hitch")
+  (Text(run.text.trim()), run.style.color is :red)
+}
+
+test "the Path tab gives the meeting angle in place of a hitch limit that's greater" {
+  expect hitch_line(turning(tongue: 3, distance: 20.5)) == ("Hitch 46.1° of 46.4°", false)
+  expect hitch_line(turning(tongue: 3, distance: 21)) == ("Hitch 47.1° of 46.4°", true)
+}
+
+test "the Path tab gives the hitch limit if the meeting angle is greater, or there's none" {
+  expect hitch_line(turning(tongue: 4, distance: 30)) == ("Hitch 63.2° of 70°", false)
+  expect hitch_line(turning(tongue: 4, distance: 35)) == ("Hitch 71.5° of 70°", true)
+  expect hitch_line(turning(tongue: 30, distance: 30)).0.ends_with(" of 70°")
+}
+
+test "the hitch is red just when the plan fails, however near it is to the meeting angle" {
+  tongue = Tenths.units(each(10..40))
+  var distance: Tenths = 1
+  while turning(tongue, distance + 0.1).checked().passes() { distance += 0.1 }
+  expect not hitch_line(turning(tongue, distance)).1
+  expect hitch_line(turning(tongue, distance + 0.1)).1
+}
+
 test "lanes, homes, trees, fences and the lot are drawn from the cursor" {
   var app = App(Plan.blank())
   _ = press(edit app, "l{right}{right}\r{up}h{up}{up}]\rt\rf{left}\rf{left}\ro{down}[\r")
