@@ -82,6 +82,16 @@ test "--report exits with 1 if the truck meets the home" with scenarios {
   })
 }
 
+test "the report gives the measurements that a file has, and the defaults that it took"
+    with scenarios {
+  scenarios.run(main, autostart: false, () => {
+    write_file("park.json", turn_in_the_open(`"tongue": 3.5, "wheelbase": 14.5`))
+    lines = run_command("park.json --report").stdout.lines().map(line => Text(line))
+    expect lines[2] == "Tongue 3.5 ft, hitch limit 70°, steering lock 40°."
+    expect lines[3] == "Truck 8 ft wide, wheelbase 14.5 ft, nose 4 ft, tail 3 ft."
+  })
+}
+
 test "quitting saves the plan and prints its report" with scenarios {
   scenarios.run(main, autostart: false, () => {
     app = start("park.json --sample")

@@ -9,6 +9,8 @@ test "the sample's report has the maneuver, the fences and the gaps" {
   expect report_of(sample.plan()) == """
     THE PLAN PASSES
     A 16 by 76 ft home, with a rear overhang of 24 ft.
+    Tongue 4 ft, hitch limit 70°, steering lock 40°.
+    Truck 8 ft wide, wheelbase 13 ft, nose 4 ft, tail 3 ft.
 
     Maneuver
       Positions are of the truck's rear axle, in feet east and north.
