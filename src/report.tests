@@ -1,6 +1,6 @@
 import ./model { Stray }
 import ./plain
-import ./rig { Rig }
+import ./rig { Rig, Setting }
 import ./sample
 
 fn report_of(plan: Plan) -> Text { text(plan, review(plan)) }
@@ -276,6 +276,30 @@ test "any plan has a report, which names a problem exactly when it fails" (plan:
   checked = review(plan)
   expect text(plan, checked).contains("\n\nProblems\n  ") == not checked.passes()
   expect problems(plan, checked).is_empty() == checked.passes()
+}
+
+// The words that come just before a measurement, at the top of the report.
+table words_before(setting: Setting) -> Str {
+  :home_width    => "\nA "
+  :home_length   => " by "
+  :overhang      => "rear overhang of "
+  :tongue        => "\nTongue "
+  :hitch_limit   => "hitch limit "
+  :steering_lock => "steering lock "
+  :truck_width   => "\nTruck "
+  :wheelbase     => "wheelbase "
+  :nose          => "nose "
+  :tail          => "tail "
+}
+
+test "every measurement of the rig can be read back from the report, pass or fail" (rig: Rig) {
+  for plan in [plan_in_the_open(rig, []), Plan { ..Plan.blank(), rig }] {
+    top = Text(report_of(plan).cut_text("\n\n").0)
+    for setting in Setting.all {
+      number = top.cut_text(words_before(setting)).1?.cut(' ').0.cut_text("°").0.to_float()
+      expect number == F64(rig.get(setting))
+    }
+  }
 }
 
 test "a gap that's just short of a tenth isn't rounded up to it" {
