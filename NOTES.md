@@ -7,7 +7,6 @@ Each says what the program does today. The first is a limit on one of SPEC.md's 
 - **Should a plan that can't be saved go to a second file?** It doesn't, as the program may only write the file that it was given. The screen says NOT SAVED, and quitting prints the plan. If the terminal is closed instead, the unsaved changes are lost.
 - **Should `q` ask first if something is still held?** It doesn't. The held change is dropped, and the report is for the plan without it.
 - **Should a copy that only looked quit quietly, if something else has changed the file?** It doesn't. It prints the plan that it read, with no report, and exits with 2.
-- **Should a file have to give every measurement of the rig?** No. One that's left out takes its default, which the Rig tab shows. The report gives only the home's size and overhang, so it doesn't show an assumed truck or hitch limit.
 - **Does a plan have to end on the lot to pass?** Yes. All of the home has to be inside the lot's lines, or a path that went nowhere would pass. The truck and the tongue may stick out.
 - **Does the rig have to stay on the lanes?** No. Lanes are there to steer by. Draw ground that can't be crossed as a fixed obstacle.
 - **Does the truck count in collisions?** Yes, and so does the tongue. The truck's way out, once it's unhitched, isn't planned.
@@ -24,6 +23,7 @@ Each says what the program does today. The first is a limit on one of SPEC.md's 
 6. The verdict that I see is for the plan that I see.
 7. My drawing isn't lost, and a file that holds something else is never written over.
 8. A plan never passes if the truck meets the home anywhere along the path, in either gear.
+9. The report gives all ten measurements that its verdict was worked out with, pass or fail.
 
 ## Other rules
 - Distances are in feet and headings are compass headings, each kept to a tenth. A position is feet east and north.
@@ -42,7 +42,7 @@ Each says what the program does today. The first is a limit on one of SPEC.md's 
 - A close call is a miss by under 3 ft. It's measured at the checked points, so the true gap may be up to 0.05 ft less.
 - A final gap is from the home's walls, without the tongue or the truck, and is rounded down. A neighbor is anything within 30 ft, and the nearest home however far it is.
 - A coordinate is within 100,000 ft of the origin, a move is 0.1 ft to a mile long and steers 55° at most, and a thing is 0.1 to 1,000 ft wide. src/rig.stet has the rig's ranges. A key that would pass one is refused with a notice, and a file that does is refused whole.
-- A move that a file gives no steering is straight.
+- A move that a file gives no steering is straight, and a measurement of the rig that it leaves out takes its default.
 - Something that's being drawn, moved or widened is held until Enter puts it down. Until then the verdict is for the plan without that change, and says so on every tab.
 - On the Park tab, `u` first lets go of what's held. An undo on another tab, or any redo, lets go of it too. A new change after an undo leaves nothing to redo.
 - A change is saved within about half a second, and again on the way out. Something that's held and not yet put down isn't saved, and nor is the undo history.

@@ -1,6 +1,6 @@
 # Mobile Home Move-In Plan
 
-Will the home on order get to its lot? Draw the park's lanes, homes, trees and fences, and lay a path for the truck out of forward and reverse arcs. The program traces the trailing home, shades the ground that it sweeps, and says after every key whether the plan passes. Its report has the maneuver, the fences to take down, the close calls and the final gaps to the neighbors.
+Will the home on order get to its lot? Draw the park's lanes, homes, trees and fences, and lay a path for the truck out of forward and reverse arcs. The program traces the trailing home, shades the ground that it sweeps, and says after every key whether the plan passes. Its report has the rig's ten measurements, the maneuver, the fences to take down, the close calls and the final gaps to the neighbors.
 
 A plan passes if the rig touches nothing fixed, the truck never meets the home, the hitch and the steering stay within their limits, and the home ends inside its lot.
 
@@ -62,6 +62,6 @@ A separate, slow model of towing has its own shapes and its own way to measure a
 
 Nothing about the shading is proved. It's tested in the dots and in the cells that reach the screen, from close up to 500 ft a dot. So is that an obstacle in view is drawn, however small it is.
 
-The rest of the report's wording, the screen, the keys and saving are tested too, the last with a failing disk, signals, a kill, two copies on one file, and a file that's removed or written over.
+The rig's measurements in the report, the rest of its wording, the screen, the keys and saving are tested too, the last with a failing disk, signals, a kill, two copies on one file, and a file that's removed or written over.
 
 Every edit checks the whole plan again. That takes a few milliseconds for the sample, a tenth of a second for 400 obstacles crowded along 20 moves, and about two seconds for 3,000 along 200.

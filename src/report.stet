@@ -30,6 +30,12 @@ pub fn text(plan: Plan, checked: Review) -> Text {
   report.add(
     "A {brief(rig.home_width)} by {brief(rig.home_length)} ft home, with a rear overhang of {brief(rig.overhang)} ft."
   )
+  report.add(
+    "\nTongue {brief(rig.tongue)} ft, hitch limit {brief(rig.hitch_limit)}°, steering lock {brief(rig.steering_lock)}°."
+  )
+  report.add(
+    "\nTruck {brief(rig.truck_width)} ft wide, wheelbase {brief(rig.wheelbase)} ft, nose {brief(rig.nose)} ft, tail {brief(rig.tail)} ft."
+  )
   if not checked.passes() { report.add(section("Problems", problems(plan, checked))) }
   report.add(section("Maneuver", maneuver(plan, checked)))
   report.add(section("Take down", take_down(plan, checked)))
