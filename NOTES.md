@@ -1,18 +1,7 @@
 # Notes
 
 ## Open questions
-Each says what the program does today. The first is a limit on one of SPEC.md's rules, and SPEC.md is silent on the rest.
-
-- **Should a very long reverse fail, since it can't be traced exactly?** It doesn't. Backing magnifies any error in the hitch angle about 2.7 times for each towed length (56 ft by default), until even a rounding error shows. Forward 2,000 ft and then back 2,200, both at 3° left, passes with the hitch at 13.8°, where exact arithmetic gives a jackknife. The trace is still a path that a driver could hold by correcting as he goes, as he'd have to in any long reverse. Failing such plans would keep rule 2 to the letter, but refuse some that can be driven.
-- **Should a plan that can't be saved go to a second file?** It doesn't, as the program may only write the file that it was given. The screen says NOT SAVED, and quitting prints the plan. If the terminal is closed instead, the unsaved changes are lost.
-- **Should `q` ask first if something is still held?** It doesn't. The held change is dropped, and the report is for the plan without it.
-- **Should a copy that only looked quit quietly, if something else has changed the file?** It doesn't. It prints the plan that it read, with no report, and exits with 2.
-- **Does a plan have to end on the lot to pass?** Yes. All of the home has to be inside the lot's lines, or a path that went nowhere would pass. The truck and the tongue may stick out.
-- **Does the rig have to stay on the lanes?** No. Lanes are there to steer by. Draw ground that can't be crossed as a fixed obstacle.
-- **Does the truck count in collisions?** Yes, and so does the tongue. The truck's way out, once it's unhitched, isn't planned.
-- **Can the home swing over something low?** No. The map has no heights, so draw a tree as wide as the part of it that the home would meet.
-- **How near is a touch?** Under a tenth of a foot. No other safety margin or setback is enforced, but the report gives the close calls and the final gaps.
-- **Is a gap that's a billionth of a foot short of 10 ft printed as 10.0?** Yes. That much is taken for a rounding error in the measuring, or a neighbor that's drawn exactly 10 ft away would often read 9.9. Anything shorter is rounded down.
+None.
 
 ## Rules that always hold
 1. A plan never passes if the rig hits something fixed, anywhere along the path, even with just the rear overhang.
@@ -29,7 +18,14 @@ Each says what the program does today. The first is a limit on one of SPEC.md's 
 - Distances are in feet and headings are compass headings, each kept to a tenth. A position is feet east and north.
 - The truck's place is the middle of its rear axle. The home starts straight behind it, and what it stands on at the start counts as touched.
 - Left and right are how the front wheels are turned, in reverse too. A move keeps its steering angle, so changing the wheelbase changes its arc.
+- All of the home has to end inside the lot's lines. The truck and the tongue may stick out.
+- Lanes are only guides. Draw ground that can't be crossed as a fixed obstacle.
+- The truck and the tongue count in collisions. The truck's way out, once it's unhitched, isn't planned.
+- There are no heights, so draw a tree as wide as the part of it that the home would meet.
+- A touch is a gap of under a tenth of a foot. No other safety margin or setback is enforced.
+- A billionth of a foot is a rounding error, so a gap that's that much short of 10 ft is printed as 10.0. Anything shorter is rounded down.
 - The hitch and the steering may reach their limits exactly.
+- The hitch rule is about the path as traced, which a driver holds by correcting as he goes. So a very long reverse doesn't fail for its length, even where exact arithmetic would give a jackknife.
 - The truck meets the home when they touch, with the truck at its full width and the tongue left out. The rig's meeting angle is the least bend of the hitch at which they do, and some rigs have none. It's printed rounded down to a tenth, but the verdict goes by the gap itself.
 - A meeting is one problem, for the first move in which it happens. It comes after that move's hitch line and before its hits, and only that move is marked for it.
 - The Path tab gives the meeting angle in the hitch limit's place if it's less, and turns that line red once the hitch is past either. The bend is rounded up, so a plan that just passes can read a tenth over the meeting angle, though not in red.
@@ -43,9 +39,9 @@ Each says what the program does today. The first is a limit on one of SPEC.md's 
 - A final gap is from the home's walls, without the tongue or the truck, and is rounded down. A neighbor is anything within 30 ft, and the nearest home however far it is.
 - A coordinate is within 100,000 ft of the origin, a move is 0.1 ft to a mile long and steers 55° at most, and a thing is 0.1 to 1,000 ft wide. src/rig.stet has the rig's ranges. A key that would pass one is refused with a notice, and a file that does is refused whole.
 - A move that a file gives no steering is straight, and a measurement of the rig that it leaves out takes its default.
-- Something that's being drawn, moved or widened is held until Enter puts it down. Until then the verdict is for the plan without that change, and says so on every tab.
+- Something that's being drawn, moved or widened is held until Enter puts it down. Until then the verdict is for the plan without that change, and says so on every tab. `q` drops what's held without asking, and the report is for the plan without it.
 - On the Park tab, `u` first lets go of what's held. An undo on another tab, or any redo, lets go of it too. A new change after an undo leaves nothing to redo.
 - A change is saved within about half a second, and again on the way out. Something that's held and not yet put down isn't saved, and nor is the undo history.
-- If a change can't be saved, because the file can't be written or something else has changed it, the screen says NOT SAVED.
-- On the way out the file is read again, even if every change was saved. If it's gone, it's saved again. If it can't be saved, or something else has changed it, the plan is printed as JSON and the exit code is 2.
+- If a change can't be saved, because the file can't be written or something else has changed it, the screen says NOT SAVED. No second file is written, so if the terminal is then closed, the unsaved changes are lost.
+- On the way out the file is read again, even if every change was saved. If it's gone, it's saved again. If it can't be saved, or something else has changed it, the plan is printed as JSON and the exit code is 2. That goes for a copy that only looked, too, since its report would be out of date.
 - Ctrl-C saves and exits with 130, with no report. `--sample` is refused for a file that exists.
