@@ -35,8 +35,8 @@ The search skips points that are too far from an obstacle to matter. So the proo
 - A plan that passes touches no fixed obstacle at any of those points. †
 - No part of the rig is left out of that check. Each obstacle has its drawn length and width, with round ends for a tree or a hedge and square ones for the rest. Which way it points is only tested.
 - In a plan that passes, the hitch is within its limit at both ends of every move, no move steers past the lock, and no corner of the home ends more than a millionth of a foot outside its lot.
-- In a plan that passes, the truck is a tenth of a foot from the home, to within rounding, at every bend of the hitch up to the greatest at either end of any move. That takes as given that once they meet, they stay met until a front corner of the truck points straight at the home, and that they meet there if they do anywhere beyond. That's only tested.
-- A plan that keeps to those limits, keeps the truck off the home and touches nothing fixed does pass.
+- In a plan that passes, the truck is a tenth of a foot from the home, to within rounding, at every bend of the hitch up to the greatest at either end of any move. That takes as given that once they meet, they stay met until a front corner of the truck points straight at the home, and that they meet there if they do anywhere beyond. That premise is only tested, and so is the meeting angle that's printed.
+- A plan that keeps to those limits and touches nothing fixed does pass, if the truck is a tenth of a foot from the home at the one bend that's measured for each move. That the move really reaches that bend is only tested.
 - The stored verdict is always that of the current plan, through every edit, undo and redo. The report, the list of problems and the map are only ever made from a plan with its own verdict. The map's cache and the rest of the screen are only tested.
 
 **The report**

@@ -46,7 +46,8 @@ pub fn Review.passes(self) -> Bool {
     and @is_on_lot()
 }
 
-// Whether this leg has a fault, or the first contact with the home or with a fixed obstacle.
+// Whether this leg has a fault, or is where the truck first meets the home or something fixed is
+// first hit.
 pub fn Review.has_fault_in(self, move: Size) -> Bool {
   @jackknifes.has(move)
     or @meeting == move
