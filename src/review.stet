@@ -196,7 +196,7 @@ pub fn review(plan: Plan) -> Review {
     approaches,
     hits: touched(plan.park.obstacles, approaches, are_removable: false),
     take_down: touched(plan.park.obstacles, approaches, are_removable: true),
-    jackknifes: positions(legs.map(leg => not leg.keeps_hitch_within(plan.rig.hitch_limit))),
+    jackknifes: legs_past(legs, plan.rig.hitch_limit),
     meeting: legs.find_where(leg => meets_by(plan.rig, leg.greatest_bend())),
     oversteered: positions(plan.moves.map(move => move.steering.abs() > plan.rig.steering_lock)),
     off_lot: plan.park.lot.square_ended().overreach(parked_home(legs)),
@@ -208,6 +208,19 @@ pub fn review(plan: Plan) -> Review {
 pub fn parked_home(legs: [Leg]) -> Shape {
   last = legs.last() else panic("there's always a leg for the start")
   last.footprint(last.distance).home()
+}
+
+// Returns the legs in which the hitch is past the limit.
+fn legs_past(legs: [Leg], limit: Tenths) -> List<Size> {
+  claim every index in result {
+    index < legs.size and not ends_are_within(legs[index], limit)
+  }
+
+  claim if result.is_empty() {
+    every leg in legs { ends_are_within(leg, limit) }
+  }
+
+  positions(legs.map(leg => not leg.keeps_hitch_within(limit)))
 }
 
 fn approaches_to(legs: [Leg], obstacles: [Obstacle]) -> List<Approach?> {

@@ -180,7 +180,9 @@ pub fn Leg.greatest_bend(self) -> F64 {
   max(@pose(0.0).hitch_degrees(), @end().hitch_degrees())
 }
 
-pub fn Leg.keeps_hitch_within(self, limit: Tenths) -> Bool { @greatest_bend() <= F64(limit) }
+pub fn Leg.keeps_hitch_within(self, limit: Tenths) -> Bool {
+  @pose(0.0).hitch_degrees() <= F64(limit) and @end().hitch_degrees() <= F64(limit)
+}
 
 // The most that any point of the rig moves for each foot that the truck's rear axle rolls.
 pub fn Leg.top_speed(self) -> F64 {
