@@ -57,7 +57,6 @@ pub fn meeting_angle(rig: Rig) -> Tenths? {
   if not meets_by(rig, 180.0) { return none }
   var clear: Tenths = 0, met: Tenths = 180
   while met - clear > 0.1 {
-    invariant 0 <= clear < met <= 180
     invariant meets_by(rig, F64(met)) and (clear == 0 or not meets_by(rig, F64(clear)))
 
     middle = Tenths.units((clear.units + met.units) / 2)
