@@ -13,13 +13,16 @@ None.
 7. My drawing isn't lost, and a file that holds something else is never written over.
 8. A plan never passes if the truck meets the home anywhere along the path, in either gear.
 9. The report gives all ten measurements that its verdict was worked out with, pass or fail.
+10. A found plan always passes, with its numbers as they're saved and printed. All through its found moves, the middle of the truck's rear axle stays within 10 ft of a lane or the lot.
+11. A search never changes the park, the rig, the start or the moves that I kept.
+12. A search that fails, or that I give up, changes nothing.
 
 ## Other rules
 - Distances are in feet and headings are compass headings, each kept to a tenth. A position is feet east and north.
 - The truck's place is the middle of its rear axle. The home starts straight behind it, and what it stands on at the start counts as touched.
 - Left and right are how the front wheels are turned, in reverse too. A move keeps its steering angle, so changing the wheelbase changes its arc.
 - All of the home has to end inside the lot's lines. The truck and the tongue may stick out.
-- Lanes are only guides. Draw ground that can't be crossed as a fixed obstacle.
+- For moves that are laid by hand, lanes are only guides. Draw ground that can't be crossed as a fixed obstacle.
 - The truck and the tongue count in collisions. The truck's way out, once it's unhitched, isn't planned.
 - There are no heights, so draw a tree as wide as the part of it that the home would meet.
 - A touch is a gap of under a tenth of a foot. No other safety margin or setback is enforced.
@@ -39,6 +42,11 @@ None.
 - A close call is a miss by under 3 ft. It's measured at the checked points, so the true gap may be up to 0.05 ft less.
 - A final gap is from the home's walls, without the tongue or the truck, and is rounded down. A neighbor is anything within 30 ft, and the nearest home however far it is.
 - A coordinate is within 100,000 ft of the origin, a move is 0.1 ft to a mile long and steers 55° at most, and a thing is 0.1 to 1,000 ft wide. src/rig.stet has the rig's ranges. A key that would pass one is refused with a notice, and a file that does is refused whole.
+- A search adds 12 moves at most. It never ends with the middle of the home's front wall more than 10 ft farther from the nearest lane than the middle of its back wall is from its own. A lane has its drawn width and round ends, and exactly 10 ft is allowed, here and in rule 10.
+- A search prefers fewer things to take down, then a foot of room from everything fixed, then fewer moves. What the kept moves already take down costs nothing to touch again. The room is judged on the found moves alone, and leaves out anything that's already within a foot where they begin.
+- The same plan and selection always give the same moves, however busy the machine is. The moves after the selected one play no part. In a park of the sample's size, the answer comes within 10 seconds.
+- A search that can't add moves gives the first reason that applies: the kept part has a problem other than ending off the lot, it passes by itself, there's no lane or it ends with the truck over 10 ft from every lane and the lot, or no way was found.
+- `a` stops a playback, and searches the plan without anything that's held. If it finds the very moves that were there, nothing changes, so there's nothing new to undo.
 - A move that a file gives no steering is straight, and a measurement of the rig that it leaves out takes its default.
 - Something that's being drawn, moved or widened is held until Enter puts it down. Until then the verdict is for the plan without that change, and says so on every tab. `q` drops what's held without asking, and the report is for the plan without it.
 - On the Park tab, `u` first lets go of what's held. An undo on another tab, or any redo, lets go of it too. A new change after an undo leaves nothing to redo.
