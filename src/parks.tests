@@ -1,0 +1,53 @@
+// Parks and moves that the tests of the search share.
+import ./park { Obstacle, Park, Strip }
+import ./path { Move, Start }
+import ./plan { Plan }
+import ./rig { Rig }
+import ./sample
+import ./units { Point, Tenths }
+
+pub fn strip(x1: Tenths, y1: Tenths, x2: Tenths, y2: Tenths, width: Tenths) -> Strip {
+  Strip { from: Point { x: x1, y: y1 }, to: Point { x: x2, y: y2 }, width }
+}
+
+// One lane from west to east, and a lot at right angles to it on its north side.
+pub fn plain_park(obstacles: List<Obstacle> = []) -> Plan {
+  Plan {
+    rig: Rig {},
+    park: Park { lot: strip(0, 20, 0, 110, 30), lanes: [strip(-200, 0, 200, 0, 30)], obstacles },
+    start: Start { at: Point { x: -100, y: 0 }, heading: 90 },
+    moves: [],
+  }
+}
+
+// A fence along the north side of the plain park's lane.
+pub fn fence(west: Tenths, east: Tenths, is_removable: Bool = true) -> Obstacle {
+  Obstacle { name: "Fence", kind: :fence, strip: strip(west, 17, east, 17, 0.5), is_removable }
+}
+
+// A fixed tree that's a foot across.
+pub fn post(x: Tenths, y: Tenths) -> Obstacle {
+  Obstacle { name: "Post", kind: :tree, strip: strip(x, y, x, y, 1), is_removable: false }
+}
+
+// The sample with a shorter home, whose overhang hits No. 13 in move 5.
+pub fn shorter_home() -> Plan {
+  Plan { ..sample.plan(), rig: Rig { home_length: 66, overhang: 20 } }
+}
+
+pub fn first_moves(plan: Plan, count: Size) -> Plan {
+  Plan { ..plan, moves: copy plan.moves[..count] }
+}
+
+pub fn forward(distance: Tenths, left: Tenths = 0) -> Move {
+  Move { gear: :forward, distance, steering: left }
+}
+
+pub fn back(distance: Tenths, left: Tenths = 0) -> Move {
+  Move { gear: :reverse, distance, steering: left }
+}
+
+// One way onto the plain park's lot.
+pub fn plain_way() -> List<Move> {
+  [forward(224.5, 0.4), back(12.3, -7.7), back(35, -12), back(116.3, 14.7)]
+}

@@ -1,0 +1,139 @@
+// The rules for a way onto the lot: when one can be looked for, which may be offered, and which of
+// two is better. A search only proposes moves, and this decides.
+import ./clearance { Gap, gap_at, nearest_approach }
+import ./geometry { Shape, Vector, direction }
+import ./park { Park }
+import ./path { Move }
+import ./plan { Plan }
+import ./review { Review, parked_home, review }
+import ./route { Leg }
+
+pub const most_moves = 12
+
+// How far the middle of the truck's rear axle may go from a lane or the lot, in feet.
+pub const lane_reach = 10.0
+
+// How much farther from a lane the home's front wall may end than its back wall, in feet.
+pub const deepest_front = 10.0
+
+const rounding_error = 1e-9
+const foot_of_room: Gap = 10
+
+pub table Refusal | message: Str {
+  faulty          | "Fix the path up to here first."
+  already_on_lot  | "The home is already on its lot."
+  off_lanes       | "Draw a lane to the truck first."
+  no_way          | "No way found. There may still be one."
+}
+
+// Why there's no use in looking for moves to add to this plan.
+pub fn refusal(kept: Plan, checked: Review) -> Refusal? {
+  proved require identical(checked, review(kept))
+
+  claim (result == :already_on_lot) == checked.passes()
+
+  truck = checked.legs[kept.moves.size].end().axle
+  faults = checked.hits.size + checked.jackknifes.size + checked.oversteered.size
+  if faults > 0 or checked.meeting is not none { return :faulty }
+  if checked.passes() { return :already_on_lot }
+  if kept.park.lanes.is_empty() or not roads(kept.park).any(road => is_near(road, truck)) {
+    return :off_lanes
+  }
+
+  none
+}
+
+// The lanes and the lot.
+pub fn roads(park: Park) -> List<Shape> {
+  park.lanes.map(lane => lane.round_ended()) + [park.lot.square_ended()]
+}
+
+fn is_near(road: Shape, point: Vector) -> Bool {
+  road.distance_to(point) <= lane_reach + rounding_error
+}
+
+// Where the middle of the truck's rear axle is, this many tenths of a foot into a move.
+fn axle_at(leg: Leg, tenth: Int) -> Vector { leg.pose(F64(tenth) / 10.0).axle }
+
+// Each tenth of a foot of the arc lies in a thin triangle: its two ends, and a point on its
+// tangent. The ground near one road is convex, so if it has those three, it has all of that tenth.
+fn keeps_near(roads: [Shape], leg: Leg, move: Move) -> Bool {
+  for tenth in 0..move.distance.units {
+    (from, to) = (axle_at(leg, tenth), axle_at(leg, tenth + 1))
+    tangent = direction(leg.pose(F64(tenth) / 10.0).heading)
+    corner = from + tangent * tangent.dot(to - from)
+    if not roads.any(road => is_near(road, from) and is_near(road, to) and is_near(road, corner)) {
+      return false
+    }
+  }
+
+  true
+}
+
+// How much farther the middle of the home's front wall is from the nearest lane than the middle of
+// its back wall is.
+pub fn front_depth(park: Park, home: Shape) -> F64 {
+  to_front = home.axis * home.half_length
+  lane_distance(park, home.center + to_front) - lane_distance(park, home.center - to_front)
+}
+
+fn lane_distance(park: Park, point: Vector) -> F64 {
+  var nearest = F64.infinity()
+  for lane in park.lanes {
+    nearest = min(nearest, lane.round_ended().distance_to(point))
+  }
+
+  nearest
+}
+
+// What's preferred, in order. Less is better.
+pub data Rank { take_down: Size, is_cramped: Bool, moves: Size }
+pub Rank is Ordered
+
+// A finished plan that keeps all of the rules. Only `judge` makes one.
+pub type Way {
+  pub readonly plan: Plan,
+  pub readonly checked: Review,
+  // How many of the plan's moves were found, at its end.
+  pub readonly added: Size,
+  pub readonly rank: Rank,
+}
+  claim identical(@checked, review(@plan)) and @checked.passes()
+  claim 1 <= @added <= 12 and @added <= @plan.moves.size
+
+// Returns the plan with these moves added, unless that breaks a rule.
+pub fn judge(kept: Plan, moves: [Move]) -> Way? {
+  if moves.is_empty() or moves.size > most_moves { return none }
+  plan = Plan { ..kept, moves: kept.moves + moves }
+  checked = review(plan)
+  if not checked.passes() { return none }
+  if not (front_depth(plan.park, parked_home(checked.legs)) <= deepest_front + rounding_error) {
+    return none
+  }
+
+  ground = roads(plan.park)
+  for index in kept.moves.size..plan.moves.size {
+    if not keeps_near(ground, checked.legs[index + 1], plan.moves[index]) { return none }
+  }
+
+  rank = Rank {
+    take_down: checked.take_down.size,
+    is_cramped: is_cramped(plan.park, checked.legs[kept.moves.size + 1..]),
+    moves: moves.size,
+  }
+
+  Way { plan, checked, added: moves.size, rank }
+}
+
+// Whether these legs come within a foot of something fixed. What's that near as they begin can't
+// be helped, so it doesn't count.
+fn is_cramped(park: Park, legs: [Leg]) -> Bool {
+  park.obstacles.any(
+    obstacle => not obstacle.is_removable
+      and gap_at(legs[0], obstacle.shape(), 0) >= foot_of_room
+      and nearest_approach(legs, obstacle.shape(), foot_of_room) is not none
+  )
+}
+
+// Such as "Found 4 moves."
+pub fn Way.message(self) -> Text { "Found {@added.with_noun("move", "moves")}." }
