@@ -101,6 +101,15 @@ pub fn Shape.gap(self, other: Shape) -> F64 {
   max(nearest - @radius - other.radius, 0.0)
 }
 
+// Like `gap`, but where the shapes overlap it's minus how deeply they do. It's quicker for shapes
+// that are over `enough` apart, where it may give any distance from `enough` up to the true one.
+pub fn Shape.signed_gap(self, other: Shape, enough: F64) -> F64 {
+  rims = @radius + other.radius
+  least = max(@beyond_sides(other), other.beyond_sides(self))
+  if least <= 0.0 or least - rims >= enough { return least - rims }
+  Shape { ..self, radius: 0.0 }.gap(Shape { ..other, radius: 0.0 }) - rims
+}
+
 // How far the other shape's rectangle reaches out of this shape, which is 0 if it's all inside.
 pub fn Shape.overreach(self, other: Shape) -> F64 {
   claim every corner in other.corners() { not (@distance_to(corner) > result) }
@@ -127,4 +136,15 @@ fn Shape.separates(self, other: Shape) -> Bool {
   sin = @axis.cross(other.axis).abs()
   @axis.dot(offset).abs() > @half_length + other.half_length * cos + other.half_width * sin
     or @axis.cross(offset).abs() > @half_width + other.half_length * sin + other.half_width * cos
+}
+
+// How far the other rectangle is beyond one of this one's sides, which is negative if it isn't.
+fn Shape.beyond_sides(self, other: Shape) -> F64 {
+  offset = other.center - @center
+  cos = @axis.dot(other.axis).abs()
+  sin = @axis.cross(other.axis).abs()
+  max(
+    @axis.dot(offset).abs() - @half_length - other.half_length * cos - other.half_width * sin,
+    @axis.cross(offset).abs() - @half_width - other.half_length * sin - other.half_width * cos,
+  )
 }

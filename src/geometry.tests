@@ -72,3 +72,18 @@ test "a gap and an overreach are those of plain geometry" (first: Sketch, second
   expect a.gap(b).is_near(first.patch().gap(second.patch()), 1e-9)
   expect a.overreach(b).is_near(first.patch().overreach(second.patch()), 1e-9)
 }
+
+test "a signed gap is the gap, or anything from enough up to it" (
+  first: Sketch,
+  second: Sketch,
+  enough: Small,
+) {
+  (a, b) = (first.shape(), second.shape())
+  signed = a.signed_gap(b, F64(enough.abs()))
+  expect min(a.gap(b), F64(enough.abs())) - 1e-9 <= max(signed, 0.0) <= a.gap(b) + 1e-9
+}
+
+test "a signed gap says how far one shape has to move to get out of the other" {
+  expect home.signed_gap(circle(30.0, 7.0, 4.0), 1.0) == -3.0
+  expect home.signed_gap(line(57.5, -50.0, 57.5, 50.0), 1.0) == -2.5
+}
