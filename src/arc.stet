@@ -29,6 +29,9 @@ pub fn Arc.between(first: Pose, last: Pose, curvature: F64, travel: F64) -> Arc 
   Arc { gear: :forward, rearmost: first, curvature, length: travel }
 }
 
+// The same ground, covered the other way.
+pub fn Arc.backward(self) -> Arc { Arc { ..self, gear: @gear.opposite } }
+
 pub fn Arc.travel(self) -> F64 {
   if @gear is :forward { @length } else { -@length }
 }
