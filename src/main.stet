@@ -1,4 +1,4 @@
-// movein FILE [--sample] [--report]
+// movein FILE [--sample | --report | --find]
 //
 // Edits the plan in FILE on a full screen, saving it as it changes, and prints its report at the
 // end.
@@ -14,6 +14,7 @@ import ./plan { Plan }
 import ./plan_file { PlanFile }
 import ./report
 import ./sample
+import ./search
 import ./view
 
 // Plans how to tow a mobile home to its lot. FILE holds the plan, and is created if it's missing.
@@ -21,7 +22,10 @@ data Options {
   file: cli.File,
   sample: Bool,  // begin a new FILE with a sample park
   report: Bool,  // just print the report, and exit with 1 if the plan fails
-} where not (sample and report), "--sample and --report don't go together"
+  find: Bool,    // just find more moves onto the lot and print their report, or exit with 1
+}
+  where not (sample and report), "--sample and --report don't go together",
+    not (find and (sample or report)), "--find doesn't go with --sample or --report"
 
 Options is cli.Cli { file as "FILE" }
 
@@ -42,9 +46,13 @@ fn main() -> u8 {
 }
 
 fn run(options: Options) -> u8 {
-  // An editing session never ends well without its last save, and --report changes nothing.
-  claim if succeeds and not options.report { PlanFile.save_for_good returned _ }
-  claim if options.report { PlanFile.save never called }
+  // An editing session never ends well without its last save, and the options that only print
+  // change nothing.
+  claim if succeeds and not options.report and not options.find {
+    PlanFile.save_for_good returned _
+  }
+
+  claim if options.report or options.find { PlanFile.save never called }
 
   // With --report, the exit code is the verdict of the report that's printed.
   claim if succeeds and options.report {
@@ -67,6 +75,10 @@ fn run(options: Options) -> u8 {
     return if document.checked.passes() { 0 } else { 1 }
   }
 
+  if options.find {
+    return print_way(file.saved else fail Failure { message: "there's no such file" })
+  }
+
   if options.sample and file.saved is not none {
     fail Failure { message: "that file already holds a plan, so leave out --sample" }
   }
@@ -85,6 +97,18 @@ fn run(options: Options) -> u8 {
 
   if ending is :interrupted { return 130 }  // as a shell reports Ctrl-C
   Console.print(report.text(document.plan.value, document.checked.value))
+  0
+}
+
+// Prints the report of the plan with moves that finish it, or why there are none, and returns the
+// exit code.
+fn print_way(plan: Plan) -> u8 {
+  way = search.find(plan) catch refusal {
+    Console.print(refusal.message)
+    return if refusal is :already_on_lot { 0 } else { 1 }
+  }
+
+  Console.print("{report.text(way.plan, way.checked)}\n\n{way.message()} The file is unchanged.")
   0
 }
 

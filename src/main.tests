@@ -6,6 +6,7 @@ import server/scenarios {
   CommandResult, HostProcess, becomes_true, main_host, read_file, remove_file, run_command,
   start_command, write_file,
 }
+import ./parks { fence, first_moves, plain_park }
 import ./rig
 import ./review { review }
 
@@ -89,6 +90,51 @@ test "the report gives the measurements that a file has, and the defaults that i
     lines = run_command("park.json --report").stdout.lines().map(line => Text(line))
     expect lines[2] == "Tongue 3.5 ft, hitch limit 70°, steering lock 40°."
     expect lines[3] == "Truck 8 ft wide, wheelbase 14.5 ft, nose 4 ft, tail 3 ft."
+  })
+}
+
+test "--find prints the finished plan's report, and leaves the file alone" with scenarios {
+  set_time_limit(120s)
+  kept = first_moves(sample.plan(), 5)
+  way = search.find(kept)
+  scenarios.run(main, autostart: false, () => {
+    write_file("park.json", json.encode(kept))
+    expected = report.text(way.plan, review(way.plan))
+    expect run_command("park.json --find")
+      == CommandResult { stdout: "{expected}\n\nFound 1 move. The file is unchanged.\n" }
+    expect read_file("park.json") == json.encode(kept)
+  })
+}
+
+test "--find prints just the reason that it can't, and exits with 0 if there's no need"
+    with scenarios {
+  var long = sample.plan(), no_lane = plain_park(), astray = plain_park(), small_lot = plain_park()
+  long.rig.home_length = 80
+  no_lane.park.lanes = []
+  astray.start.at.y = -25.1
+  small_lot.park.lot.width = 15
+  (plan, exit_code, message) = each(
+    (long, 1, "Fix the path up to here first."),
+    (sample.plan(), 0, "The home is already on its lot."),
+    (no_lane, 1, "Draw a lane to the truck first."),
+    (astray, 1, "Draw a lane to the truck first."),
+    (small_lot, 1, "No way found. There may still be one."),
+  )
+  scenarios.run(main, autostart: false, () => {
+    write_file("park.json", json.encode(plan))
+    expect run_command("park.json --find") == CommandResult { exit_code, stdout: "{message}\n" }
+    expect read_file("park.json") == json.encode(plan)
+  })
+}
+
+test "--find needs a file that holds a plan, and no other option" with scenarios {
+  arguments = each("missing.json", "list.json", "park.json --report", "missing.json --sample")
+  scenarios.run(main, autostart: false, () => {
+    write_file("park.json", json.encode(sample.plan()))
+    write_file("list.json", "shopping list")
+    result = run_command("{arguments} --find")
+    expect result.exit_code == 2 and result.stdout.is_empty() and not result.stderr.is_empty()
+    expect read_file("missing.json") is none and read_file("list.json") == "shopping list"
   })
 }
 

@@ -1,0 +1,69 @@
+// Finds moves onto the lot, a little at a time, so that the screen can go on reading keys.
+//
+// Each round makes some rough sketches, which are then fitted and judged one by one. All of its
+// random numbers come from fixed seeds, and it stops by counting its work and never by the clock.
+import ./fit { Sketch, fit }
+import ./plan { Plan }
+import ./review { review }
+import ./scout { Options, scout }
+import ./site { Site }
+import ./way { Refusal, Way, judge, refusal }
+
+// Effort is counted in poses measured. It gives up after the most, and spends at least the least on
+// looking for a better way.
+const most_effort = 8_000_000
+const least_effort = 2_000_000
+const effort_to_judge = 5000
+
+// The rounds take turns at these, as a grain in feet and an effort for each tree.
+const scales = [(8.0, 30_000), (5.0, 100_000), (16.0, 30_000), (3.5, 200_000)]
+
+pub type Search {
+  // The plan without the moves that are to be replaced.
+  pub readonly kept: Frozen<Plan>,
+  site: Frozen<Site>,
+  rounds: Size = 0,
+  // What's left of this round's sketches, with the best last.
+  sketches: List<Sketch> = [],
+  best: Frozen<Way>? = none,
+  effort: Int = 0,
+  effort_allowed: Int = most_effort,
+}
+
+pub fn Search.new(kept: Plan) -> Search {
+  checked = review(kept)
+  if refusal(kept, checked) is some(reason) { fail reason }
+  Search { kept: Frozen.of(kept), site: Frozen.of(Site(kept, checked)) }
+}
+
+// Does a little more. Returns the best way once the search is over, and fails if there's none.
+pub fn Search.advance(edit self) -> Way? {
+  if @effort >= @effort_allowed { return (@best else fail Refusal.no_way).value }
+  if @sketches.pop() is some(sketch) { @try_sketch(sketch) } else { @begin_round() }
+  none
+}
+
+// The whole search at once.
+pub fn find(kept: Plan) -> Way {
+  var search = Search(kept)
+  loop {
+    if search.advance() is some(way) { return way }
+  }
+}
+
+fn Search.begin_round(edit self) {
+  (grain, effort) = scales[@rounds % scales.size]
+  options = Options { seed: @rounds, grain, effort, most_touched: @site.hazards.size }
+  @sketches = scout(@site.value, options).reversed()
+  @rounds += 1
+  @effort += 2 * effort
+}
+
+fn Search.try_sketch(edit self, sketch: Sketch) {
+  (_, moves) = fit(@site.value, sketch, edit @effort) else return
+  @effort += effort_to_judge
+  way = judge(@kept.value, moves) else return
+  if @best is some(best) and best.rank <= way.rank { return }
+  @best = Frozen.of(way)
+  @effort_allowed = (@effort * 2).clamp(least_effort, most_effort)
+}
