@@ -7,17 +7,9 @@ import ./way { Way, judge }
 
 // Fits a sketch of these moves, and judges what comes of it.
 fn fitted(kept: Plan, moves: [Move], may_touch: List<Size> = [], is_roomy: Bool = false) -> Way? {
-  site = Site(kept, review(kept))
-  var arcs = List<Arc>(), pose = site.start, effort = 0
-  for move in moves {
-    travel = F64(move.distance) * (if move.gear is :forward { 1.0 } else { -1.0 })
-    curvature = kept.rig.curvature(move.steering)
-    next = roll(kept.rig, pose, curvature, travel)
-    arcs.push(Arc.between(pose, next, curvature, travel))
-    pose = next
-  }
-
-  (_, found) = try fit(site, Sketch { arcs, may_touch, is_roomy }, edit effort)
+  var effort = 0
+  sketch = Sketch { arcs: parks.arcs_of(kept, moves), may_touch, is_roomy }
+  (_, found) = try fit(Site(kept, review(kept)), sketch, edit effort)
   judge(kept, found)
 }
 

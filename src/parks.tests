@@ -1,8 +1,10 @@
 // Parks and moves that the tests of the search share.
+import ./arc { Arc }
 import ./park { Obstacle, Park, Strip }
 import ./path { Move, Start }
 import ./plan { Plan }
 import ./rig { Rig }
+import ./route { follow }
 import ./sample
 import ./units { Point, Tenths }
 
@@ -50,4 +52,14 @@ pub fn back(distance: Tenths, left: Tenths = 0) -> Move {
 // One way onto the plain park's lot.
 pub fn plain_way() -> List<Move> {
   [forward(224.5, 0.4), back(12.3, -7.7), back(35, -12), back(116.3, 14.7)]
+}
+
+// The arcs of these moves, when they're added to the plan.
+pub fn arcs_of(kept: Plan, moves: [Move]) -> List<Arc> {
+  legs = follow(kept.rig, kept.start, kept.moves + moves)
+  List.filled_by(moves.size, index => {
+    (move, leg) = (moves[index], legs[kept.moves.size + index + 1])
+    travel = if move.gear is :forward { leg.distance } else { -leg.distance }
+    Arc.between(leg.pose(0.0), leg.end(), kept.rig.curvature(move.steering), travel)
+  })
 }

@@ -1,19 +1,19 @@
 // Finds moves onto the lot, a little at a time, so that the screen can go on reading keys.
 //
-// Each round makes some rough sketches, which are then fitted and judged one by one. All of its
+// Each round makes some rough sketches, which are then polished one by one. All of its
 // random numbers come from fixed seeds, and it stops by counting its work and never by the clock.
-import ./fit { Sketch, fit }
+import ./fit { Sketch }
 import ./plan { Plan }
+import ./polish { polish }
 import ./review { review }
 import ./scout { Options, scout }
 import ./site { Site }
-import ./way { Refusal, Way, judge, refusal }
+import ./way { Refusal, Way, refusal }
 
 // Effort is counted in poses measured. It gives up after the most, and spends at least the least on
 // looking for a better way.
 const most_effort = 8_000_000
 const least_effort = 2_000_000
-const effort_to_judge = 5000
 
 // The rounds take turns at these, as a grain in feet and an effort for each tree.
 const scales = [(8.0, 30_000), (5.0, 100_000), (16.0, 30_000), (3.5, 200_000)]
@@ -60,9 +60,7 @@ fn Search.begin_round(edit self) {
 }
 
 fn Search.try_sketch(edit self, sketch: Sketch) {
-  (_, moves) = fit(@site.value, sketch, edit @effort) else return
-  @effort += effort_to_judge
-  way = judge(@kept.value, moves) else return
+  way = polish(@kept.value, @site.value, sketch, @best?.rank, edit @effort) else return
   if @best is some(best) and best.rank <= way.rank { return }
   @best = Frozen.of(way)
   @effort_allowed = (@effort * 2).clamp(least_effort, most_effort)

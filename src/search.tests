@@ -54,7 +54,8 @@ test "a shorter home is backed onto the sample's lot from move 3" {
 
 test "the sample's whole path is found" {
   set_time_limit(120s)
-  expect found(first_moves(sample.plan(), 0)).checked.take_down.size <= 2
+  way = found(first_moves(sample.plan(), 0))
+  expect way.checked.take_down.size <= 2 and not way.rank.is_cramped and way.added <= 6
 }
 
 test "the home ends with its front wall toward the lane, whatever its tongue" {

@@ -9,8 +9,9 @@ import ./rig { Rig }
 import ./route { Footprint, Pose }
 import ./way { lane_reach, roads }
 
-// An obstacle that's still standing, and its gap from the rig as the search begins.
-pub data Hazard { shape: Shape, is_removable: Bool, first_gap: F64 }
+// An obstacle that's still standing, by its position in the park, and its gap from the rig as the
+// search begins.
+pub data Hazard { obstacle: Size, shape: Shape, is_removable: Bool, first_gap: F64 }
 
 pub data Site {
   rig: Rig,
@@ -35,7 +36,7 @@ pub fn Site.new(kept: Plan, checked: Review) -> Site {
     if checked.take_down.has(index) { continue }
     shape = obstacle.shape()
     first_gap = Footprint(rig, start).gap(shape)
-    hazards.push(Hazard { shape, is_removable: obstacle.is_removable, first_gap })
+    hazards.push(Hazard { obstacle: index, shape, is_removable: obstacle.is_removable, first_gap })
   }
 
   Site {
