@@ -73,7 +73,7 @@ type Fit {
 // number of poses that it measured to `effort`.
 pub fn fit(site: Site, sketch: Sketch, edit effort: Int) -> (Sketch, List<Move>)? {
   var work = Fit { site, sketch, from: site.start }
-  is_close = work.settle(40) < 4.0 * tolerance
+  is_close = work.settle(patience: 5) < 4.0 * tolerance
   fitted = copy work.sketch
   moves = if is_close { work.round_off() } else { none }
   effort += work.effort
@@ -92,7 +92,7 @@ fn Fit.round_off(edit self) -> List<Move>? {
       moves.push(Move { gear, distance: try Distance.of(travel.abs()), steering })
     }
 
-    _ = @settle(10)
+    _ = @settle(patience: 2)
   }
 
   moves
@@ -109,7 +109,7 @@ fn Fit.round_steering(edit self) -> Steering? {
   for wheels in [nearest, if exact < F64(nearest) { nearest - 0.1 } else { nearest + 0.1 }] {
     if wheels.abs() > rig.steering_lock { continue }
     (@sketch.arcs, @set_curvature) = (arcs, rig.curvature(wheels))
-    left = @settle(10)
+    left = @settle(patience: 2)
     if left < least { (best, least) = ((wheels, @sketch.arcs), left) }
     if least < tolerance { break }
   }
@@ -120,11 +120,11 @@ fn Fit.round_steering(edit self) -> Steering? {
 }
 
 // Takes damped steps toward having no flaws, by the method of Levenberg and Marquardt, and returns
-// the size of those that are left.
-fn Fit.settle(edit self, most_steps: Size) -> F64 {
+// the size of those that are left. It stops once `patience` steps in a row have done little good.
+fn Fit.settle(edit self, patience: Size) -> F64 {
   var flaws = @flaws(), damping = 1e-4, slow_steps = 0
-  for _ in 0..most_steps {
-    if flaws.all(flaw => flaw.is_slight()) or slow_steps == 5 { break }
+  for _ in 0..patience * 8 {
+    if flaws.all(flaw => flaw.is_slight()) or slow_steps == patience { break }
     before = copy @sketch.arcs
     steps = solve(flaws.map(flaw => @row(flaw)), before.size * unknowns, damping)
     @effort += flaws.size * unknowns * 2
@@ -222,8 +222,7 @@ fn Fit.flaws(edit self) -> List<Flaw> {
 
     demands.append(@worst_places(arc, 1.0, share => :keeps_to_lanes(share)))
 
-    // This is about as fast as any part of the rig goes, for each foot of the arc.
-    speed = 1.5 + arc.curvature.abs() * @site.rig.truck_length()
+    speed = @site.speed(arc.curvature)
     middle = arc.pose(@site.rig, arc.length / 2.0).axle
     for hazard in @site.hazards_near(middle, arc.length.abs() / 2.0 + roomy_margin) {
       if @sketch.may_touch.has(hazard) { continue }

@@ -29,6 +29,8 @@ pub data Options {
   // How many poses to measure for each tree.
   effort: Int,
   most_touched: Size,
+  // Whether to keep a foot from everything fixed.
+  is_roomy: Bool = false,
 }
 
 // A pose that a tree has reached, and the move that got there from its parent.
@@ -119,22 +121,39 @@ fn any_ending(site: Site, edit rng: Rng) -> Pose? {
 fn either_way(edit rng: Rng) -> F64 { rng.float() * 2.0 - 1.0 }
 
 fn Tree.add_root(edit self, pose: Pose) {
-  var node = Node { pose, touched: [] }
-  if @allows(pose, @site.hazards_near(pose.axle, 0.0), edit node.touched) { @add(node) }
+  var node = Node { pose, touched: [] }, near = @watch(pose, 0.0)
+  if @allows(edit node, edit near) { @add(node) }
 }
 
-// Whether the rig can be in this pose. It adds any removable hazard that's touched to `touched`.
-fn Tree.allows(self, pose: Pose, near: [Size], edit touched: List<Size>) -> Bool {
+// A hazard that's near a move, and how far along the move it's known to be out of the way.
+data Watch { hazard: Size, clear_to: F64 = 0.0 }
+
+fn Tree.watch(self, pose: Pose, range: F64) -> List<Watch> {
+  @site.hazards_near(pose.axle, range).map(hazard => Watch { hazard })
+}
+
+// Whether the rig can be at this node. It adds any removable hazard that's touched there.
+fn Tree.allows(self, edit node: Node, edit near: [Watch]) -> Bool {
+  (pose, rolled) = (node.pose, node.travel.abs())
   if pose.hitch_angle.abs() > @site.bend_limit or @site.lane_slack(pose.axle) < -0.01 {
     return false
   }
 
   outline = Footprint(@site.rig, pose).outline()
-  for index in near {
-    hazard = @site.hazards[index]
-    if touched.has(index) or hazard.gap(outline, 0.0) >= 0.0 { continue }
-    if not hazard.is_removable or touched.size >= @options.most_touched { return false }
-    touched.push(index)
+  for edit watch in near {
+    if rolled < watch.clear_to or node.touched.has(watch.hazard) { continue }
+    hazard = @site.hazards[watch.hazard]
+    room = if @options.is_roomy and not hazard.is_removable {
+      min(1.0, hazard.first_gap)
+    } else {
+      0.0
+    }
+
+    spare = hazard.gap(outline, room) - room
+    watch.clear_to = rolled + spare / @site.speed(node.curvature)
+    if spare >= -0.01 { continue }
+    if not hazard.is_removable or node.touched.size >= @options.most_touched { return false }
+    node.touched.push(watch.hazard)
   }
 
   true
@@ -215,16 +234,16 @@ fn Tree.branch(edit self, parent: Size, edit rng: Rng, is_back_in_time: Bool) ->
     moves: @nodes[parent].moves + 1,
   }
 
-  var near = List<Size>(), listed_to = 0.0, poses = 1
+  var near = List<Watch>(), listed_to = 0.0, poses = 1
   while node.travel.abs() < farthest {
     node.travel += sign * @options.grain * 0.7
     node.pose = roll(rig, from, curvature, node.travel)
     if node.travel.abs() > listed_to {
-      (near, listed_to) = (@site.hazards_near(node.pose.axle, lookout), node.travel.abs() + lookout)
+      (near, listed_to) = (@watch(node.pose, lookout), node.travel.abs() + lookout)
     }
 
     poses += 1
-    if not @allows(node.pose, near, edit node.touched) { break }
+    if not @allows(edit node, edit near) { break }
     @add(node)
   }
 

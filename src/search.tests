@@ -58,6 +58,11 @@ test "the sample's whole path is found" {
   expect way.checked.take_down.size <= 2 and not way.rank.is_cramped and way.added <= 6
 }
 
+test "a shorter home gets from the sample's start to its lot with nothing taken down" {
+  set_time_limit(120s)
+  expect found(first_moves(shorter_home(), 0)).checked.take_down.is_empty()
+}
+
 test "the home ends with its front wall toward the lane, whatever its tongue" {
   set_time_limit(120s)
   var plan = plain_park()

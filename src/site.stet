@@ -63,6 +63,9 @@ pub fn Site.hazards_near(self, point: Vector, range: F64) -> List<Size> {
   near
 }
 
+// About the most that any part of the rig moves, for each foot of an arc.
+pub fn Site.speed(self, curvature: F64) -> F64 { 1.5 + curvature.abs() * @rig.truck_length() }
+
 // The gap from a rig's outline, as `Shape.signed_gap` gives it.
 pub fn Hazard.gap(self, outline: [Shape; 3], enough: F64) -> F64 {
   var nearest = F64.infinity()
