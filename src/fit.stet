@@ -15,6 +15,7 @@ import ./way { deepest_front, front_depth }
 // The fit aims for these margins, in feet, and settles for `tolerance` less.
 const narrow_margin = 0.35
 const roomy_margin = 1.25
+const lane_margin = 0.15
 const tolerance = 0.1
 
 // A step is planned as if what has this many feet to spare weren't there.
@@ -283,7 +284,7 @@ fn Fit.shortfall(self, from: Pose, arc: Arc, demand: Demand) -> F64 {
     }
     :keeps_to_lanes(share) => {
       (axle, start) = (arc.pose(rig, arc.length * share).axle, @site.start.axle)
-      margin = min(narrow_margin, @site.lane_slack(start) + (axle - start).length() / 50.0)
+      margin = min(lane_margin, @site.lane_slack(start) + (axle - start).length() / 50.0)
       margin - @site.lane_slack(axle)
     }
     :keeps_hitch => {

@@ -97,6 +97,13 @@ test "there's no way to a lot that's far from the lanes" {
   expect find(distant_lot()) fails :no_way
 }
 
+test "a way is found to a lot that's exactly 20 ft from its lane" {
+  set_time_limit(120s)
+  var plan = plain_park()
+  plan.park.lot = strip(0, 35, 0, 125, 30)
+  _ = found(plan)
+}
+
 test "a second lane leads to a lot that's far from the first" {
   set_time_limit(120s)
   var plan = distant_lot()

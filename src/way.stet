@@ -52,22 +52,30 @@ fn is_near(road: Shape, point: Vector) -> Bool {
   road.distance_to(point) <= lane_reach + rounding_error
 }
 
-// Where the middle of the truck's rear axle is, this many tenths of a foot into a move.
-fn axle_at(leg: Leg, tenth: Int) -> Vector { leg.pose(F64(tenth) / 10.0).axle }
-
-// Each tenth of a foot of the arc lies in a thin triangle: its two ends, and a point on its
-// tangent. The ground near one road is convex, so if it has those three, it has all of that tenth.
+// Whether the middle of the truck's rear axle is near a road all through a move.
 fn keeps_near(roads: [Shape], leg: Leg, move: Move) -> Bool {
   for tenth in 0..move.distance.units {
-    (from, to) = (axle_at(leg, tenth), axle_at(leg, tenth + 1))
-    tangent = direction(leg.pose(F64(tenth) / 10.0).heading)
-    corner = from + tangent * tangent.dot(to - from)
-    if not roads.any(road => is_near(road, from) and is_near(road, to) and is_near(road, corner)) {
-      return false
-    }
+    if not keeps_near_between(roads, leg, F64(tenth) / 10.0, F64(tenth + 1) / 10.0) { return false }
   }
 
   true
+}
+
+// A short piece of an arc lies in a thin triangle: its two ends, and a point on its tangent. The
+// ground near one road is convex, so if it has those three, it has all of the piece. A piece that
+// goes from one road's ground to another's is cut in half until each part is in one.
+fn keeps_near_between(roads: [Shape], leg: Leg, from: F64, to: F64) -> Bool {
+  (first, last) = (leg.pose(from).axle, leg.pose(to).axle)
+  tangent = direction(leg.pose(from).heading)
+  corner = first + tangent * tangent.dot(last - first)
+  if roads.any(road => is_near(road, first) and is_near(road, last) and is_near(road, corner)) {
+    return true
+  }
+
+  middle = (from + to) / 2.0
+  to - from > rounding_error / 10.0
+    and keeps_near_between(roads, leg, from, middle)
+    and keeps_near_between(roads, leg, middle, to)
 }
 
 // How much farther the middle of the home's front wall is from the nearest lane than the middle of

@@ -97,6 +97,14 @@ test "a way can't cross a gap between two lanes, even one that's under a tenth o
   expect judge(plan, [forward(300)]) is not none
 }
 
+test "a way can cross between two lanes that are exactly 20 ft apart" {
+  var plan = lot_in_the_lane()
+  plan.park.lanes = [strip(-200, 0, -25, 0, 29.9), strip(24.9, 0, 200, 0, 29.9)]
+  expect judge(plan, [forward(300)]) is not none
+  plan.park.lanes[1].from.x = 25
+  expect judge(plan, [forward(300)]) is none
+}
+
 test "the front wall may end 10 ft farther from a lane than the back wall, and no more" {
   // The back wall ends in the lane, and the front wall 10 ft past its end.
   var plan = lot_in_the_lane()
