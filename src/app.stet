@@ -11,6 +11,7 @@ import ./plan { Plan }
 import ./review { Review }
 import ./rig { Setting }
 import ./route { Pose }
+import ./search { Search }
 import ./units { Point, Tenths }
 
 pub table Tab | key: Char | title: Str {
@@ -43,7 +44,9 @@ pub data App {
   // The selected move, counted from 1. The start is 0.
   move: Size,
   playback: Playback? = none,
-  // Why the last key did nothing.
+  // While there's a search, no key can change the plan.
+  search: Search? = none,
+  // Why the last key did nothing, or what a search found.
   notice: Text = "",
   save_problem: Text = "",
 }

@@ -85,6 +85,26 @@ pub fn App.turn_start(edit self, clockwise: Int) {
   )
 }
 
+// Begins to look for moves to take the place of those after the selected one.
+pub fn App.begin_search(edit self) {
+  @playback = none
+  kept = Plan { ..@plan(), moves: copy @plan().moves[..@move] }
+  @search = Search(kept) catch refusal { return @notice.add(refusal.message) }
+}
+
+// Searches a little further. If that ends it with a way, the way is one change to the plan.
+pub fn App.search_on(edit self) {
+  edit search = @search else return
+  found = search.advance() catch refusal {
+    (@search, @notice) = (none, refusal.message)
+    return
+  }
+
+  way = found else return
+  (@search, @notice) = (none, way.message())
+  @change_path(way.plan, way.plan.moves.size)
+}
+
 fn App.selected_move(self) -> Move { @plan().moves[@move - 1] }
 
 fn App.replace_move(edit self, move: Move, topic: Text? = none) {

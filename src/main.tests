@@ -6,7 +6,7 @@ import server/scenarios {
   CommandResult, HostProcess, becomes_true, main_host, read_file, remove_file, run_command,
   start_command, write_file,
 }
-import ./parks { fence, first_moves, plain_park }
+import ./parks { fence, first_moves, plain_park, shorter_home }
 import ./rig
 import ./review { review }
 
@@ -135,6 +135,31 @@ test "--find needs a file that holds a plan, and no other option" with scenarios
     result = run_command("{arguments} --find")
     expect result.exit_code == 2 and result.stdout.is_empty() and not result.stderr.is_empty()
     expect read_file("missing.json") is none and read_file("list.json") == "shopping list"
+  })
+}
+
+test "found moves are saved, even after an undo and a redo" with scenarios {
+  set_time_limit(120s)
+  scenarios.run(main, autostart: false, () => {
+    write_file("park.json", json.encode(shorter_home()))
+    app = start("park.json")
+    press(app, ",,,a", "Found")
+    press(app, "u", "FAILS")
+    app.type_text("Uq")
+    expect app.wait_for_exit(2s) == 0 and saved_plan().moves[..3] == shorter_home().moves[..3]
+    expect run_command("park.json --report").exit_code == 0
+  })
+}
+
+test "Esc, q and Ctrl-C give up a search, and leave the file as it was" with scenarios {
+  (keys, exit_code) = each(("\x1bq", 0), ("q", 0), ("\x03", 130))
+  plan = plain_park([fence(-400, 400, is_removable: each(true, false))])
+  scenarios.run(main, autostart: false, () => {
+    write_file("park.json", json.encode(plan))
+    app = start("park.json")
+    app.type_text("3a{keys}")
+    expect app.wait_for_exit(2s) == exit_code and read_file("park.json") == json.encode(plan)
+    expect app.terminal_output().contains("THE PLAN FAILS") == (exit_code == 0)
   })
 }
 

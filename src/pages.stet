@@ -30,7 +30,16 @@ const guide = """
     left right   turn the wheels       0          straighten the wheels
     g            swap forward and reverse
     x            delete the move       Space Esc  play or pause, stop
+    a            find moves onto the lot, in place of all after this one
     On Start, the arrows slide the truck, and [ and ] turn it.
+
+  Finding moves
+    a keeps the start and the moves through the selected one. Esc gives up,
+    and one u brings back the old path. It adds 12 moves at most, keeps the
+    truck's rear axle within 10 ft of a lane or the lot, and doesn't leave the
+    truck shut in behind the home. It prefers fewer things to take down, then
+    a foot of room from what's fixed, then fewer moves. It may miss the best
+    way, or every way. To search without the screen, run movein FILE --find.
 
   The map
   """

@@ -10,6 +10,9 @@ import ./units { brief }
 
 const frame_time = 50ms
 
+// A search pauses this long between its steps, so that keys are read.
+const search_pause = 1ms
+
 pub fn help(app: App) -> Str {
   if app.playback is some(playback) {
     return if playback.is_paused { "Space go on|Esc stop" } else { "Space pause|Esc stop" }
@@ -26,6 +29,9 @@ pub fn handle_keys(edit app: App) {
   if controls.typed(' ') { app.play_or_pause() }
   if ui.is_pressed(:escape) { app.playback = none }
   if app.playback?.is_paused == false and ui.every("playback", frame_time) { app.drive_on() }
+
+  if controls.typed('a') { app.begin_search() }
+  if app.search is not none and ui.every("search", search_pause) { app.search_on() }
 
   if controls.next_or_previous() is some(by) { app.select_move(by) }
   if controls.typed('f') { app.add_move(:forward) }

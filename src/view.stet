@@ -15,9 +15,16 @@ const sidebar_width = 29
 const zoom_factor = 1.5
 
 pub fn show(edit app: App) {
-  ui.intercept_keys(_ => {
+  ui.intercept_keys(event => {
     app.notice.clear()
-    false
+    if app.search is none { return false }
+
+    // These keys give up a search, and go on to do what they always do. The rest are ignored.
+    if event is :key(:escape, :plain) | :key(:char('q'), :plain) | :key(:char('c'), :ctrl) {
+      app.search = none
+    }
+
+    app.search is not none
   })
 
   shared_keys(edit app)
@@ -113,7 +120,9 @@ fn verdict(app: App) {
 }
 
 fn help(app: App) {
-  if app.notice.is_empty() {
+  if app.search is not none {
+    ui.label("Searching for moves onto the lot…", style: Style { color: :yellow, bold: true })
+  } else if app.notice.is_empty() {
     controls.show_help(match app.tab {
       :park => park_tab.help(app)
       :rig => rig_tab.help
@@ -125,8 +134,15 @@ fn help(app: App) {
   }
 
   if app.save_problem.is_empty() {
-    controls.show_help("s step {brief(app.step.amount)}|+- zoom|z fit|u undo|? help|q quit")
+    controls.show_help(other_keys(app))
   } else {
     ui.label(app.save_problem, style: Style { color: :red, bold: true })
   }
+}
+
+// The Path tab's own line of hints is full, so its last one goes here.
+fn other_keys(app: App) -> Text {
+  if app.search is not none { return "Esc give up|q quit" }
+  shared = "s step {brief(app.step.amount)}|+- zoom|z fit|u undo|? help|q quit"
+  if app.tab is :path { "a find the later moves|{shared}" } else { shared }
 }

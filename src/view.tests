@@ -1,9 +1,11 @@
 // A Session runs the view with no terminal.
 import ./park { Obstacle, Strip }
+import ./parks { fence, first_moves, plain_park, shorter_home }
 import ./path { Move }
 import ./plan { Plan }
 import ./review { review }
 import ./sample
+import ./search
 import ./units { Point, Tenths }
 
 const up = "\x1b[A"
@@ -364,4 +366,93 @@ test "the report and the help can be read to their ends" {
   expect press(edit app, down.repeat(20)).contains("25.2 ft  No. 13's front fence")
   expect press(edit app, "?{down.repeat(30)}").contains("a rig that has jackknifed")
   expect app.plan() == sample.plan()
+}
+
+// Lets a search run to its end, and returns the text on the screen.
+fn finish_search(edit app: App) -> Text {
+  var screen = press(edit app, "")
+  while app.search is not none {
+    expect screen.contains("Searching")
+    screen = watch(edit app, 10)
+  }
+
+  expect not screen.contains("Searching")
+  screen
+}
+
+test "a replaces the moves after the selected one, and one u brings them all back" {
+  set_time_limit(120s)
+  var app = App(shorter_home())
+  expect press(edit app, ",,,").contains("FAILS  No. 13 is hit by the rear overhang")
+  expect press(edit app, "a").contains("Searching") and app.plan() == shorter_home()
+  screen = finish_search(edit app)
+  found = copy app.plan()
+  expect screen.contains(" PASSES ") and screen.contains("Found {found.moves.size - 3} moves.")
+  expect first_moves(found, 3) == first_moves(shorter_home(), 3) and app.move == found.moves.size
+  expect app.checked().take_down.size <= 2
+  expect press(edit app, "u").contains(" FAILS ") and app.plan() == shorter_home()
+  expect press(edit app, "U").contains(" PASSES ") and app.plan() == found
+}
+
+test "a on Start finds the same moves as --find, whatever moves it replaces" {
+  set_time_limit(120s)
+  var app = App(sample.plan())
+  _ = press(edit app, "\ta")
+  _ = finish_search(edit app)
+  expect app.plan() == search.find(first_moves(sample.plan(), 0)).plan
+}
+
+test "a search that can't says why in full, and leaves the plan, the selection and undo alone" {
+  var long = sample.plan(), no_lane = sample.plan(), small_lot = sample.plan()
+  long.rig.home_length = 80
+  no_lane.park.lanes = []
+  small_lot.park.lot.width = 15
+  (plan, move, message) = each(
+    (long, 3, "Fix the path up to here first."),
+    (
+      Plan { ..sample.plan(), moves: sample.plan().moves.first_items(6) + [parks.back(500)] },
+      6,
+      "The home is already on its lot.",
+    ),
+    (no_lane, 3, "Draw a lane to the truck first."),
+    (small_lot, 3, "No way found. There may still be one."),
+  )
+  var app = App { ..App(plan), move }
+  _ = press(edit app, "a")
+  expect finish_search(edit app).contains(message) and app.plan() == plan and app.move == move
+  expect press(edit app, "u").contains("nothing to undo")
+}
+
+test "while it searches other keys are ignored, and Esc gives up and changes nothing" (
+  keys: List<u8>,
+  has_begun: Bool,
+) {
+  var app = App(plain_park([fence(-400, 400)]))
+  before = press(edit app, "3ffu")
+  plan = copy app.plan()
+  _ = press(edit app, "a")
+  if has_begun { _ = watch(edit app, 2) }
+  others = all_keys.filter(key => key != "\x1b") + ["a", "?"]
+  for key in keys.first_items(20) {
+    expect press(edit app, others[Int(key) % others.size]).contains("Searching")
+  }
+
+  expect press(edit app, "\x1b") == before and watch(edit app, 5) == before and app.plan() == plan
+  _ = press(edit app, "U")
+  expect app.plan().moves.size == 2
+}
+
+test "a stops a playback, and does nothing on another tab" {
+  var app = App(sample.plan())
+  _ = press(edit app, "{each(1, 2, 4, 5)}a")
+  expect app.search is none
+  expect press(edit app, "3 a").contains("Searching") and app.playback is none
+}
+
+test "the Path tab's hints and Help tell of the search, whole at 80 columns" {
+  var app = App(sample.plan())
+  screen = press(edit app, "ss")
+  expect screen.contains("a find the later moves") and screen.contains("q quit")
+  expect screen.contains("Space play")
+  expect press(edit app, "?{down.repeat(18)}").contains("run movein FILE --find.")
 }
