@@ -46,6 +46,7 @@ None.
 - A search prefers fewer things to take down, then a foot of room from everything fixed, then fewer moves. What the kept moves already take down costs nothing to touch again. The room is judged on the found moves alone, and leaves out anything that's already within a foot where they begin.
 - The same plan and selection always give the same moves, however busy the machine is. The moves after the selected one play no part. In a park of the sample's size, the answer comes within 10 seconds.
 - A search that can't add moves gives the first reason that applies: the kept part has a problem other than ending off the lot, it passes by itself, there's no lane or it ends with the truck over 10 ft from every lane and the lot, or no way was found.
+- A search can be given up for as long as the screen says `Searching`. A terminal takes a twentieth of a second to tell Esc from an arrow, so an Esc in that last instant comes too late, and `u` is needed.
 - `a` stops a playback, and searches the plan without anything that's held. If it finds the very moves that were there, nothing changes, so there's nothing new to undo.
 - A move that a file gives no steering is straight, and a measurement of the rig that it leaves out takes its default.
 - Something that's being drawn, moved or widened is held until Enter puts it down. Until then the verdict is for the plan without that change, and says so on every tab. `q` drops what's held without asking, and the report is for the plan without it.

@@ -13,6 +13,10 @@ const frame_time = 50ms
 // A search pauses this long between its steps, so that keys are read.
 const search_pause = 1ms
 
+// It waits this long before it changes the plan. An Esc takes 50 ms to be told from an arrow, and
+// one that was pressed during the last step still has to count.
+const last_call = 100ms
+
 pub fn help(app: App) -> Str {
   if app.playback is some(playback) {
     return if playback.is_paused { "Space go on|Esc stop" } else { "Space pause|Esc stop" }
@@ -31,7 +35,15 @@ pub fn handle_keys(edit app: App) {
   if app.playback?.is_paused == false and ui.every("playback", frame_time) { app.drive_on() }
 
   if controls.typed('a') { app.begin_search() }
-  if app.search is not none and ui.every("search", search_pause) { app.search_on() }
+  if app.search?.is_over is some(is_over) {
+    is_due = if is_over {
+      ui.after("last call", last_call)
+    } else {
+      ui.every("search", search_pause)
+    }
+
+    if is_due { app.search_on() }
+  }
 
   if controls.next_or_previous() is some(by) { app.select_move(by) }
   if controls.typed('f') { app.add_move(:forward) }

@@ -28,6 +28,9 @@ pub type Search {
   best: Frozen<Way>? = none,
   effort: Int = 0,
   effort_allowed: Int = most_effort,
+  // Whether the next step gives the answer. A step of its own sets this, since the screen's clock
+  // stands still during a step, and the screen times a wait from here.
+  pub readonly is_over: Bool = false,
 }
 
 pub fn Search.new(kept: Plan) -> Search {
@@ -38,8 +41,15 @@ pub fn Search.new(kept: Plan) -> Search {
 
 // Does a little more. Returns the best way once the search is over, and fails if there's none.
 pub fn Search.advance(edit self) -> Way? {
-  if @effort >= @effort_allowed { return (@best else fail Refusal.no_way).value }
-  if @sketches.pop() is some(sketch) { @try_sketch(sketch) } else { @begin_round() }
+  if @is_over { return (@best else fail Refusal.no_way).value }
+  if @effort >= @effort_allowed {
+    @is_over = true
+  } else if @sketches.pop() is some(sketch) {
+    @try_sketch(sketch)
+  } else {
+    @begin_round()
+  }
+
   none
 }
 

@@ -442,6 +442,16 @@ test "while it searches other keys are ignored, and Esc gives up and changes not
   expect app.plan().moves.size == 2
 }
 
+test "an Esc that's read just after the last step of a search still gives it up" {
+  set_time_limit(120s)
+  var app = App(plain_park())
+  _ = press(edit app, "3a")
+  while app.search?.is_over == false { _ = watch(edit app, 1) }
+  expect watch(edit app, 1).contains("Searching")
+  _ = press(edit app, "\x1b")
+  expect app.search is none and app.plan() == plain_park()
+}
+
 test "a stops a playback, and does nothing on another tab" {
   var app = App(sample.plan())
   _ = press(edit app, "{each(1, 2, 4, 5)}a")
