@@ -13,6 +13,7 @@ import ./rig { Setting }
 import ./route { Pose }
 import ./search { Search }
 import ./units { Point, Tenths }
+import ./way { Way }
 
 pub table Tab | key: Char | title: Str {
   park        | '1'       | "Park"

@@ -87,6 +87,13 @@ pub fn App.turn_start(edit self, clockwise: Int) {
 
 // Begins to look for moves to take the place of those after the selected one.
 pub fn App.begin_search(edit self) {
+  require @search is none
+
+  claim identical(@document, old @document)
+  claim if @search is some(search) {
+    search.kept.value == Plan { ..@plan(), moves: copy @plan().moves[..@move] }
+  }
+
   @playback = none
   kept = Plan { ..@plan(), moves: copy @plan().moves[..@move] }
   @search = Search(kept) catch refusal { return @notice.add(refusal.message) }
@@ -94,6 +101,14 @@ pub fn App.begin_search(edit self) {
 
 // Searches a little further. If that ends it with a way, the way is one change to the plan.
 pub fn App.search_on(edit self) {
+  // The plan and its history stay as they are, unless the search ends with a way that passes.
+  claim identical(@document, old @document)
+    or (@search is none
+      and @checked().passes()
+      and old @search is some(search)
+      and any way: Way { way.extends(search.kept.value) and @plan() == way.plan })
+  claim if @search is some(search) { (old @search)?.kept == search.kept }
+
   edit search = @search else return
   found = search.advance() catch refusal {
     (@search, @notice) = (none, refusal.message)

@@ -10,7 +10,14 @@ import ./units { Point, Tenths }
 
 const steps_per_tenth = 10
 
-pub data Snapshot { move: Size, truck: Patch, tongue: Patch, home: Patch, hitch_degrees: F64 }
+pub data Snapshot {
+  move: Size,
+  axle: Spot,
+  truck: Patch,
+  tongue: Patch,
+  home: Patch,
+  hitch_degrees: F64,
+}
 
 pub fn Snapshot.gap(self, patch: Patch) -> F64 {
   min(@home.gap(patch), min(@truck.gap(patch), @tongue.gap(patch)))
@@ -78,6 +85,7 @@ fn snapshot(rig: Rig, move: Size, hitch: Spot, truck: Spot, home: Spot) -> Snaps
   front_wall = hitch - home * F64(rig.tongue)
   Snapshot {
     move,
+    axle: hitch + truck * F64(rig.tail),
     truck: box(hitch, bumper, F64(rig.truck_width)),
     tongue: box(front_wall, hitch, min(6.0, F64(rig.home_width))),
     home: box(front_wall - home * F64(rig.home_length), front_wall, F64(rig.home_width)),

@@ -14,6 +14,8 @@ data Draft { sketch: Sketch, way: Way }
 // It tries for each thing that's preferred in turn, and stops early if it can no longer match
 // `rival`. It adds the number of poses that it measured to `effort`.
 pub fn polish(kept: Plan, site: Site, sketch: Sketch, rival: Rank?, edit effort: Int) -> Way? {
+  claim if result is some(way) { way.extends(kept) }
+
   var draft = try attempt(kept, site, sketch, edit effort)
   for spared in copy draft.sketch.may_touch {
     if not draft.sketch.may_touch.has(spared) { continue }
@@ -47,6 +49,8 @@ pub fn polish(kept: Plan, site: Site, sketch: Sketch, rival: Rank?, edit effort:
 }
 
 fn attempt(kept: Plan, site: Site, sketch: Sketch, edit effort: Int) -> Draft? {
+  claim if result is some(draft) { draft.way.extends(kept) }
+
   (fitted, moves) = try fit(site, sketch, edit effort)
   effort += effort_to_judge
   way = try judge(kept, moves)
@@ -60,6 +64,8 @@ fn attempt(kept: Plan, site: Site, sketch: Sketch, edit effort: Int) -> Draft? {
 
 // Takes the changed sketch, and returns true, if that gives a better way.
 fn Draft.improve(edit self, kept: Plan, site: Site, changed: Sketch, edit effort: Int) -> Bool {
+  claim if (old self).way.extends(kept) { @way.extends(kept) }
+
   other = attempt(kept, site, changed, edit effort) else return false
   if other.way.rank >= @way.rank { return false }
   self = other

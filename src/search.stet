@@ -32,15 +32,21 @@ pub type Search {
   // stands still during a step, and the screen times a wait from here.
   pub readonly is_over: Bool = false,
 }
+  claim if @best is some(way) { way.value.extends(@kept.value) }
 
-pub fn Search.new(kept: Plan) -> Search {
+pub fn Search.new(kept: Plan) -> Search uses nothing {
+  claim if succeeds { result.kept.value == kept }
+
   checked = review(kept)
   if refusal(kept, checked) is some(reason) { fail reason }
   Search { kept: Frozen.of(kept), site: Frozen.of(Site(kept, checked)) }
 }
 
 // Does a little more. Returns the best way once the search is over, and fails if there's none.
-pub fn Search.advance(edit self) -> Way? {
+pub fn Search.advance(edit self) -> Way? uses nothing {
+  claim @kept == old @kept
+  claim if succeeds and result is some(way) { way.extends(@kept.value) }
+
   if @is_over { return (@best else fail Refusal.no_way).value }
   if @effort >= @effort_allowed {
     @is_over = true
@@ -55,6 +61,8 @@ pub fn Search.advance(edit self) -> Way? {
 
 // The whole search at once.
 pub fn find(kept: Plan) -> Way {
+  claim if succeeds { result.extends(kept) }
+
   var search = Search(kept)
   loop {
     if search.advance() is some(way) { return way }

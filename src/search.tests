@@ -1,7 +1,9 @@
 import ./model
 import ./park { Strip }
 import ./parks { fence, first_moves, forward, plain_park, shorter_home, strip }
+import ./path { Heading }
 import ./plain { Patch, Spot }
+import ./rig { Rig }
 import ./sample
 
 fn lane_patch(lane: Strip) -> Patch {
@@ -25,10 +27,7 @@ fn expect_rules_kept(kept: Plan, way: Way) {
   snapshots = model.drive(plan.rig, plan.start, plan.moves)
   for rig in snapshots {
     if rig.move <= kept.moves.size { continue }
-    [front_left, back_left, back_right, _] = rig.truck.corners
-    ahead = (front_left - back_left).normalize_or_zero()
-    axle = back_left.mix(back_right, 0.5) + ahead * F64(plan.rig.tail)
-    expect min(distance_to_any(lanes, axle), lot.signed_distance(axle)) <= 10.0 + 1e-6
+    expect min(distance_to_any(lanes, rig.axle), lot.signed_distance(rig.axle)) <= 10.0 + 1e-6
     expect rig.hitch_degrees <= F64(plan.rig.hitch_limit) and rig.truck_to_home() > 0.0
   }
 
@@ -123,4 +122,17 @@ test "a home that's just past its place is backed into it" {
   var plan = Plan { ..plain_park(), moves: [forward(307.2)] }
   plan.park.lot = strip(110, 0, 200, 0, 30)
   expect found(plan).added == 1
+}
+
+test "a short search keeps the rules for any rig, from any heading" (rig: Rig, heading: Heading) {
+  set_time_limit(120s)
+  var plan = Plan { ..plain_park([fence(-400, 400)]), rig }
+  (plan.start.heading, plan.park.lot) = (heading, strip(0, 20, 0, 230, 60))
+  plan.park.lanes[0].width = 60
+  var search = Search(plan) catch _ { return }
+  search.effort_allowed = 100_000
+  loop {
+    answer = search.advance() catch _ { return }
+    if answer is some(way) { return expect_rules_kept(plan, way) }
+  }
 }

@@ -30,7 +30,17 @@ pub table Refusal | message: Str {
 pub fn refusal(kept: Plan, checked: Review) -> Refusal? {
   proved require identical(checked, review(kept))
 
+  // It's the first reason that applies.
+  spec has_fault = checked.meeting is not none
+    or not (checked.hits.is_empty()
+      and checked.jackknifes.is_empty()
+      and checked.oversteered.is_empty())
+  spec has_lane = not kept.park.lanes.is_empty()
+  claim (result == :faulty) == has_fault
   claim (result == :already_on_lot) == checked.passes()
+  claim if result is none {
+    has_lane and is_by_road(kept.park, checked.legs[kept.moves.size].end().axle)
+  }
 
   truck = checked.legs[kept.moves.size].end().axle
   faults = checked.hits.size + checked.jackknifes.size + checked.oversteered.size
@@ -43,6 +53,17 @@ pub fn refusal(kept: Plan, checked: Review) -> Refusal? {
   none
 }
 
+// The point is within 10 ft of a lane, with its width and round ends, or of the lot.
+spec fn is_by_road(park: Park, point: Vector) -> Bool {
+  park.lot.square_ended().distance_to(point) <= 10.000_001
+    or any lane in park.lanes { lane.round_ended().distance_to(point) <= 10.000_001 }
+}
+
+// So is the middle of the truck's rear axle, at every tenth of a foot of the move.
+spec fn keeps_to_lanes(park: Park, leg: Leg, move: Move) -> Bool {
+  every tenth in 0..=move.distance.units { is_by_road(park, leg.pose(F64(tenth) / 10.0).axle) }
+}
+
 // The lanes and the lot.
 pub fn roads(park: Park) -> List<Shape> {
   park.lanes.map(lane => lane.round_ended()) + [park.lot.square_ended()]
@@ -53,9 +74,14 @@ fn is_near(road: Shape, point: Vector) -> Bool {
 }
 
 // Whether the middle of the truck's rear axle is near a road all through a move.
-fn keeps_near(roads: [Shape], leg: Leg, move: Move) -> Bool {
+fn keeps_near(park: Park, leg: Leg, move: Move) -> Bool {
+  claim if result { keeps_to_lanes(park, leg, move) }
+
+  ground = roads(park)
   for tenth in 0..move.distance.units {
-    if not keeps_near_between(roads, leg, F64(tenth) / 10.0, F64(tenth + 1) / 10.0) { return false }
+    if not keeps_near_between(ground, leg, F64(tenth) / 10.0, F64(tenth + 1) / 10.0) {
+      return false
+    }
   }
 
   true
@@ -65,6 +91,11 @@ fn keeps_near(roads: [Shape], leg: Leg, move: Move) -> Bool {
 // ground near one road is convex, so if it has those three, it has all of the piece. A piece that
 // goes from one road's ground to another's is cut in half until each part is in one.
 fn keeps_near_between(roads: [Shape], leg: Leg, from: F64, to: F64) -> Bool {
+  claim if result {
+    roads.any(road => is_near(road, leg.pose(from).axle))
+      and roads.any(road => is_near(road, leg.pose(to).axle))
+  }
+
   (first, last) = (leg.pose(from).axle, leg.pose(to).axle)
   tangent = direction(leg.pose(from).heading)
   corner = first + tangent * tangent.dot(last - first)
@@ -108,9 +139,24 @@ pub type Way {
 }
   claim identical(@checked, review(@plan)) and @checked.passes()
   claim 1 <= @added <= 12 and @added <= @plan.moves.size
+  claim @checked.legs.size == @plan.moves.size + 1
+  claim every index in @plan.moves.size - @added..@plan.moves.size {
+    keeps_to_lanes(@plan.park, @checked.legs[index + 1], @plan.moves[index])
+  }
+
+  claim front_depth(@plan.park, parked_home(@checked.legs)) <= 10.000_001
+
+// The way has the kept plan's park, rig, start and moves, and then just its own.
+pub spec fn Way.extends(self, kept: Plan) -> Bool {
+  (@plan.park, @plan.rig, @plan.start) == (kept.park, kept.rig, kept.start)
+    and @plan.moves.size == kept.moves.size + @added
+    and @plan.moves[..kept.moves.size] == kept.moves
+}
 
 // Returns the plan with these moves added, unless that breaks a rule.
 pub fn judge(kept: Plan, moves: [Move]) -> Way? {
+  claim if result is some(way) { way.extends(kept) }
+
   if moves.is_empty() or moves.size > most_moves { return none }
   plan = Plan { ..kept, moves: kept.moves + moves }
   checked = review(plan)
@@ -119,9 +165,8 @@ pub fn judge(kept: Plan, moves: [Move]) -> Way? {
     return none
   }
 
-  ground = roads(plan.park)
   for index in kept.moves.size..plan.moves.size {
-    if not keeps_near(ground, checked.legs[index + 1], plan.moves[index]) { return none }
+    if not keeps_near(plan.park, checked.legs[index + 1], plan.moves[index]) { return none }
   }
 
   rank = Rank {

@@ -1,6 +1,10 @@
+import ./model
+import ./park { Strip }
 import ./parks {
   back, fence, first_moves, forward, plain_park, plain_way, post, shorter_home, strip,
 }
+import ./plain { Patch }
+import ./rig { Rig }
 import ./sample
 import ./units { Point, Tenths }
 
@@ -103,6 +107,31 @@ test "a way can cross between two lanes that are exactly 20 ft apart" {
   expect judge(plan, [forward(300)]) is not none
   plan.park.lanes[1].from.x = 25
   expect judge(plan, [forward(300)]) is none
+}
+
+type Slack = Int where -3 <= it <= 3
+
+// The lane's width is fitted to the model, so that the answer is a near thing.
+test "a move keeps to a lane just when the plain model's rear axle does" (
+  rig: Rig,
+  any_move: Move,
+  end: (i8, i8),
+  slack: Slack,
+) {
+  var plan = Plan { ..starting_at(0, 0), rig, moves: model.comparable_moves(rig, [any_move]) }
+  line = strip(0, 0, Tenths(end.0), Tenths(end.1), 1)
+  (from, to) = (plain.spot(line.from), plain.spot(line.to))
+  middle = Patch { corners: [to, from, from, to] }
+  snapshots = model.drive(rig, plan.start, plan.moves)
+  farthest =
+    snapshots.map(each => middle.signed_distance(each.axle)).max() else panic("there's a start")
+  width = Tenths.units((((farthest - 10.0) * 20.0).round().to_int_clamped(4, 9000)) + slack)
+  (plan.park.lanes, plan.park.lot) = ([Strip { ..line, width }], strip(9000, 0, 9100, 0, 30))
+
+  beyond = farthest - F64(width) / 2.0 - 10.0
+  if beyond.abs() > 0.001 {
+    expect keeps_near(plan.park, review(plan).legs[1], plan.moves[0]) == (beyond < 0.0)
+  }
 }
 
 test "the front wall may end 10 ft farther from a lane than the back wall, and no more" {
