@@ -1,6 +1,6 @@
 # Mobile Home Move-In Plan
 
-Will the home on order get to its lot? Draw the park's lanes, homes, trees and fences, and lay a path for the truck out of forward and reverse arcs. The program traces the trailing home, shades the ground that it sweeps, and says after every key whether the plan passes. Its report has the rig's ten measurements, the maneuver, the fences to take down, the close calls and the final gaps to the neighbors.
+Will the home on order get to its lot? Draw the park's lanes, homes, trees and fences, and lay a path for the truck out of forward and reverse arcs. The program traces the trailing home, shades the ground that it sweeps, and says after every key whether the plan passes. It can also find the moves for you. Its report has the rig's ten measurements, the maneuver, the fences to take down, the close calls and the final gaps to the neighbors.
 
 A plan passes if the rig touches nothing fixed, the truck never meets the home, the hitch and the steering stay within their limits, and the home ends inside its lot.
 
@@ -10,6 +10,7 @@ A plan passes if the rig touches nothing fixed, the truck never meets the home, 
     tmp/movein elm-court.json --sample    # a finished plan to try out
     tmp/movein my-park.json               # begin a plan, or go on with one
     tmp/movein elm-court.json --report    # just print the report
+    tmp/movein my-park.json --find        # just find the rest of the path, and print its report
 
 It needs a terminal of 80 by 24 or more, with a font that has Braille dots. A larger one shows more. Changes are saved as you go, and `q` quits and prints the report. With `--report`, the exit code is 0 if the plan passes and 1 if it fails. It's 2 for an error, or 101 if the report can't be written out.
 
@@ -17,7 +18,7 @@ It needs a terminal of 80 by 24 or more, with a font that has Braille dots. A la
 |-|-|
 | `1` Park | The arrows move a cursor. `l`, `h`, `t`, `f` or `o` begins a lane, a home, a tree, a fence or the lot there. Go to its other end, set its width with `[` and `]`, and press Enter. On something that's drawn, `m` moves it, `e` moves an end, `n` names it, `x` deletes it, and `r` marks it as fixed or removable. |
 | `2` Rig | The arrows choose and adjust the measurements of the home and the truck. |
-| `3` Path | `f` and `r` add a forward or a reverse move. Up and Down set its length, and Left and Right turn the wheels. Tab selects another move, or the start, which the arrows slide and `[` and `]` turn. Space plays it all back. |
+| `3` Path | `f` and `r` add a forward or a reverse move. Up and Down set its length, and Left and Right turn the wheels. Tab selects another move, or the start, which the arrows slide and `[` and `]` turn. Space plays it all back, and `a` finds the moves after the selected one. |
 | `4` Report | The report so far. |
 | `5` Help | Every key, and what the map's colors mean. |
 
@@ -25,11 +26,33 @@ It needs a terminal of 80 by 24 or more, with a font that has Braille dots. A la
 
 The map is flat, and no wheel slides. So the plan knows nothing of slopes, wires, soft ground, or dollies that move a home sideways. Backing magnifies every small error, so in a long reverse the driver has to steer to the path, and can't just hold the printed angles. The hitch is judged on the path as traced, so a very long reverse doesn't fail for its length.
 
+## Finding the moves
+
+On the Path tab, `a` keeps the start and the moves through the selected one, and replaces the rest with moves that it finds. With Start selected, it finds the whole path. While the screen says `Searching`, Esc gives up, `q` and Ctrl-C give up and quit, and other keys are ignored. The found moves are ordinary ones, and one `u` brings back the old path.
+
+- The finished plan passes, and has 12 new moves at most.
+- All through them, the middle of the truck's rear axle stays within 10 ft of a lane or the lot. So draw the lanes first.
+- The truck doesn't end shut in. The middle of the home's front wall is at most 10 ft farther from a lane than the middle of its back wall is.
+- Among the ways that it finds, it prefers fewer things to take down, then a foot of room from everything fixed, then fewer moves.
+
+**It may miss the best way, or every way.** It tries a fixed number of moves, picked at random from fixed seeds. So the same plan and selection always give the same moves, but finding none doesn't show that the home is too long. It misses most where there's under 2 ft to spare, or the way is very long. It can help to lay the first moves by hand, and search from there.
+
+If it can't add moves, it changes nothing, and gives the first of these that applies.
+
+| Message | Why |
+|-|-|
+| `Fix the path up to here first.` | The kept part has a problem other than ending off the lot. |
+| `The home is already on its lot.` | The kept part passes by itself. |
+| `Draw a lane to the truck first.` | There's no lane, or the kept part leaves the truck over 10 ft from every lane and the lot. |
+| `No way found. There may still be one.` | It has tried all that it will. |
+
+`--find` keeps all of a file's moves, finds the same ones as `a` would on the last, and prints the finished plan's report. It never writes a file. It exits with 0 if it finds a way or the home is already on its lot, and with 1 for the other messages. A missing or bad file, or `--find` with `--sample` or `--report`, gives 2.
+
 ## What's proved
 
 The path is checked at points so close that no part of the rig moves a tenth of a foot between them. A touch is a gap of under a tenth at one of them, from the truck, the tongue or the home with its overhang. The proofs are about distances and angles as the program measures them, and the measuring is only tested. They don't rule out a panic.
 
-The search skips points that are too far from an obstacle to matter. So the proofs marked † take as given that a gap shrinks by no more than the rig moves, which is only tested.
+The check skips points that are too far from an obstacle to matter. So the proofs marked † take as given that a gap shrinks by no more than the rig moves, which is only tested.
 
 **The verdict**
 - A plan that passes touches no fixed obstacle at any of those points. †
@@ -45,9 +68,20 @@ The search skips points that are too far from an obstacle to matter. So the proo
 - No obstacle has two lines there, and none has one that's fixed or isn't touched.
 - Each final gap is printed beside its own neighbor's name, and is no larger than the measured gap, to a billionth of a foot. Nothing within 30 ft is left out. That the nearest home is listed beyond that is only tested.
 
+**Found moves**
+
+Nothing is proved about how moves are looked for. Each way is checked against the rules on every search, and what's proved is that none is given out without that.
+- A found plan passes, by the same verdict as any other, and adds 1 to 12 moves.
+- At every tenth of a foot of those moves, the middle of the truck's rear axle is within 10 ft of a lane or the lot, to a millionth of a foot. That it stays there in between is only tested.
+- The home's front wall ends at most 10 ft farther from a lane than its back wall. Measuring those two distances is only tested.
+- A search begins from the plan through the selected move, and what it finds has that park, rig, start and those moves. That no key changes the plan while it runs is only tested.
+- Beginning a search, and each step of one, leaves the plan and its undo history as they were, unless it ends with such a way. Giving up is only tested.
+- A search can't read the clock or anything else outside the plan.
+- It says to fix the path just when the kept part has a fault, and that the home is on its lot just when that passes. It never begins with no lane, or with the truck too far from one and from the lot. The rest about the messages is only tested.
+
 **The drawing**
 - Undo and redo lose no version of the plan. A change keeps the plan that it replaces, unless it goes on with the same adjustment. That the keys do those things is only tested.
-- Only one function can write a file, and `--report` never calls it. It refuses unless the file is missing or has the bytes that are on record as last read or written, and a file that isn't a plan is refused when it's opened. Keeping that record through failed saves is only tested.
+- Only one function can write a file, and `--report` and `--find` never call it. It refuses unless the file is missing or has the bytes that are on record as last read or written, and a file that isn't a plan is refused when it's opened. Keeping that record through failed saves is only tested.
 - An editing session never ends without an error unless its last save succeeded. That a save writes the plan on the screen, when the earlier saves happen, and what a crash leaves are only tested.
 
 ## What's checked at run time
@@ -64,4 +98,8 @@ Nothing about the shading is proved. It's tested in the dots and in the cells th
 
 The rig's measurements in the report, the rest of its wording, the screen, the keys and saving are tested too, the last with a failing disk, signals, a kill, two copies on one file, and a file that's removed or written over.
 
+That a search finds a way where there is one, which way it prefers, how long it takes and what `--find` prints are tested. The slow model drives the ways that are found, for the usual rig and for generated ones, and measures them against the obstacles, the lanes and the lot.
+
 Every edit checks the whole plan again. That takes a few milliseconds for the sample, a tenth of a second for 400 obstacles crowded along 20 moves, and about two seconds for 3,000 along 200.
+
+A search takes up to about 3 seconds in a park of the sample's size, and reads Esc within half a second. It checks the whole plan for each way that it tries, so after those 200 moves among 3,000 obstacles it takes about 20 seconds, and can be as slow to answer a key.

@@ -11,10 +11,10 @@ def obstacle(name, kind, start, end, width, is_removable):
     return {"name": name, "kind": kind, "strip": strip, "is_removable": is_removable}
 
 
-def report(plan):
+def report(plan, option="--report"):
     with open("park.json", "w") as file:
         json.dump(plan, file)
-    command = [os.environ["PROGRAM"], "park.json", "--report"]
+    command = [os.environ["PROGRAM"], "park.json", option]
     return subprocess.run(command, capture_output=True, text=True, timeout=60)
 
 
@@ -42,6 +42,12 @@ passed = report(plan)
 assert passed.returncode == 0, passed.stderr or passed.stdout[:500]
 take_down = passed.stdout.split("\nTake down\n")[1].split("\n\n")[0].splitlines()
 assert [line.split(",")[0].strip() for line in take_down] == [f"Gate {n}" for n in range(1000)]
+
+# From 430 ft short of the end, it finds the rest of the way between the homes and the trees.
+lane = {"from": {"x": 0, "y": 0}, "to": {"x": 10300, "y": 0}, "width": 20}
+start = {"at": {"x": 9800, "y": 0}, "heading": 90}
+found = report(dict(plan, park=dict(plan["park"], lanes=[lane]), start=start, moves=[]), "--find")
+assert found.returncode == 0 and found.stdout.startswith("THE PLAN PASSES\n"), found.stderr or found.stdout[:500]
 
 obstacles.append(obstacle("Sapling", "tree", (3333.3, 8), (3333.3, 8), 0.1, False))
 failed = report(plan)
