@@ -35,7 +35,7 @@ On the Path tab, `a` keeps the start and the moves through the selected one, and
 - The truck doesn't end shut in. The middle of the home's front wall is at most 10 ft farther from a lane than the middle of its back wall is.
 - Among the ways that it finds, it prefers fewer things to take down, then a foot of room from everything fixed, then fewer moves.
 
-**It may miss the best way, or every way.** It tries a fixed number of moves, picked at random from fixed seeds. So the same plan and selection always give the same moves, but finding none doesn't show that the home is too long. It misses most where there's under 2 ft to spare, or the way is very long. It can help to lay the first moves by hand, and search from there.
+**It may miss the best way, or every way.** It tries a fixed number of moves, picked at random from fixed seeds. So the same plan and selection always give the same moves, but finding none doesn't show that the home is too long. It misses most where there's little room, or the way is very long. It can help to lay the first moves by hand, and search from there.
 
 If it can't add moves, it changes nothing, and gives the first of these that applies.
 
