@@ -7,6 +7,7 @@ import ./path { Move }
 import ./plan { Plan }
 import ./review { Review, parked_home, review }
 import ./route { Leg, Pose }
+import ./stretch { stretch_of }
 import ./units { Point, Tenths, brief }
 
 // Whatever is within 30 ft of the parked home is a neighbor.
@@ -140,21 +141,28 @@ fn take_down(plan: Plan, checked: Review) -> List<Text> {
   claim result.size == checked.take_down.size
   claim every at, index in checked.take_down {
     checked.approaches[index] is some(touch)
-      and result[at] == take_down_line(plan.park.obstacles[index], touch.move)
+      and result[at] == take_down_line(plan.park.obstacles[index], checked.legs, touch.move)
   }
 
   checked.take_down.map(index => {
     touch = checked.approaches[index] else panic("a touch is an approach")
-    take_down_line(plan.park.obstacles[index], touch.move)
+    take_down_line(plan.park.obstacles[index], checked.legs, touch.move)
   })
 }
 
-fn take_down_line(obstacle: Obstacle, move: Size) -> Text {
+fn take_down_line(obstacle: Obstacle, legs: [Leg], move: Size) -> Text {
   claim result.starts_with("{obstacle.name}, ")
   claim result.ends_with(if move == 0 { ", before the start" } else { ", before move {move}" })
 
   (from, to) = (obstacle.strip.from, obstacle.strip.to)
-  location = if from == to { "at {place(from)}" } else { "from {place(from)} to {place(to)}" }
+  location = if stretch_of(obstacle, legs) is some(part) {
+    "{part.first} to {part.last} ft from {place(from)} toward {place(to)}"
+  } else if from == to {
+    "at {place(from)}"
+  } else {
+    "from {place(from)} to {place(to)}"
+  }
+
   "{obstacle.name}, {location}, before {if move == 0 { "the start" } else { "move {move}" }}"
 }
 

@@ -1,4 +1,5 @@
 import ./model { Stray }
+import ./parks { back, forward }
 import ./plain
 import ./rig { Rig, Setting }
 import ./sample
@@ -29,8 +30,8 @@ test "the sample's report has the maneuver, the fences and the gaps" {
            to (124.1, 27.1), heading 133.9°, hitch 0.6°
 
     Take down
-      Corner fence, from (16, -18) to (16, -70), before move 2
-      No. 13's front fence, from (140, 17) to (190, 17), before move 5
+      Corner fence, 0 to 30 ft from (16, -18) toward (16, -70), before move 2
+      No. 13's front fence, 0 to 27 ft from (140, 17) toward (190, 17), before move 5
 
     Close calls on the way
         1.6 ft  Old oak, missed by the home, 40.1 ft into move 3
@@ -213,10 +214,122 @@ test "a plan that fails still lists every hit, and everything to take down, twin
   expect lines_under("Problems", printed)
     == ["Sign is hit by the truck, at the start", "Pump is hit by the truck, at the start"]
   expect lines_under("Take down", printed) == [
-    "Corner fence, from (16, -18) to (16, -70), before move 2",
-    "No. 13's front fence, from (140, 17) to (190, 17), before move 5",
-    "Corner fence, from (16, -18) to (16, -70), before move 2",
+    "Corner fence, 0 to 30 ft from (16, -18) toward (16, -70), before move 2",
+    "No. 13's front fence, 0 to 27 ft from (140, 17) toward (190, 17), before move 5",
+    "Corner fence, 0 to 30 ft from (16, -18) toward (16, -70), before move 2",
   ]
+}
+
+// The rig pulls 200 ft east onto its lot, with a removable fence named Gate between these points.
+fn straight_run(x1: Tenths, y1: Tenths, x2: Tenths, y2: Tenths) -> Plan {
+  strip = parks.strip(x1, y1, x2, y2, 0.5)
+  gate = Obstacle { name: "Gate", kind: :fence, strip, is_removable: true }
+  Plan {
+    rig: Rig {},
+    park: park.Park { lot: parks.strip(10, 0, 100, 0, 30), lanes: [], obstacles: [gate] },
+    start: path.Start { at: Point { x: -100, y: 0 }, heading: 90 },
+    moves: [forward(200)],
+  }
+}
+
+// The one line under "Take down".
+fn gate_line(plan: Plan, passes: Bool = true) -> Text {
+  printed = report_of(plan)
+  expect printed.starts_with(if passes { "THE PLAN PASSES" } else { "THE PLAN FAILS" })
+  [line] = lines_under("Take down", printed) else panic("there isn't just one line")
+  line
+}
+
+test "a fence comes down where the home crosses it, with a foot to spare" {
+  var plan = straight_run(-50, -30, -50, 50)
+  expect gate_line(plan) == "Gate, 20 to 40 ft from (-50, -30) toward (-50, 50), before move 1"
+  plan.rig.home_width = 15
+  expect gate_line(plan) == "Gate, 21 to 39 ft from (-50, -30) toward (-50, 50), before move 1"
+}
+
+test "the feet are measured along the fence, from the end that it was drawn from" {
+  expect gate_line(straight_run(-50, 50, -50, -30))
+    == "Gate, 40 to 60 ft from (-50, 50) toward (-50, -30), before move 1"
+  expect gate_line(straight_run(-70, -15, -30, 15))
+    == "Gate, 10 to 40 ft from (-70, -15) toward (-30, 15), before move 1"
+}
+
+test "a fence comes down where only the truck reaches it, or only the tongue" {
+  expect gate_line(straight_run(110, -30, 110, 50))
+    == "Gate, 24 to 36 ft from (110, -30) toward (110, 50), before move 1"
+  expect gate_line(straight_run(95, -30, 95, 50)).starts_with("Gate, 24 to 36 ft")
+  expect gate_line(Plan { ..straight_run(-105, -30, -105, 50), moves: [] }, passes: false)
+    .starts_with("Gate, 25 to 35 ft")
+}
+
+test "a stretch stops at the fence's ends, and isn't given if it's the whole fence" {
+  expect gate_line(straight_run(-50, -30, -50, 2.5))
+    == "Gate, 20 to 33 ft from (-50, -30) toward (-50, 2.5), before move 1"
+  expect gate_line(straight_run(-50, -11, -50, 11))
+    == "Gate, 1 to 21 ft from (-50, -11) toward (-50, 11), before move 1"
+  expect gate_line(straight_run(-50, -10, -50, 10))
+    == "Gate, from (-50, -10) to (-50, 10), before move 1"
+  expect gate_line(straight_run(-50, -10, -50, 9.5))
+    == "Gate, from (-50, -10) to (-50, 9.5), before move 1"
+  expect gate_line(straight_run(-50, -10, -50, 10.1)).starts_with("Gate, 0 to 20 ft")
+}
+
+test "a fence that's very short, or has no length, comes down whole" {
+  expect gate_line(straight_run(-50, 0, -50, 0)) == "Gate, at (-50, 0), before move 1"
+  end: Tenths = each(8.1, 9.0, 9.1, 10.0)
+  expect gate_line(straight_run(-50, 8, -50, end))
+    == "Gate, from (-50, 8) to (-50, {brief(end)}), before move 1"
+}
+
+test "a plan that fails gives the stretch too, even one that's under the rig at the start" {
+  expect gate_line(Plan { ..straight_run(-150, -30, -150, 50), moves: [] }, passes: false)
+    == "Gate, 20 to 40 ft from (-150, -30) toward (-150, 50), before the start"
+}
+
+test "a removable hedge or home comes down whole, and a fixed fence not at all" {
+  var plan = straight_run(-50, -30, -50, 50)
+  plan.park.obstacles[0].kind = each(park.Kind.tree, park.Kind.home)
+  expect gate_line(plan) == "Gate, from (-50, -30) to (-50, 50), before move 1"
+
+  plan.park.obstacles[0].kind = :fence
+  plan.park.obstacles[0].is_removable = false
+  printed = report_of(plan)
+  expect printed.starts_with("THE PLAN FAILS") and lines_under("Take down", printed).is_empty()
+}
+
+test "a place that's exactly a tenth of a foot from the rig isn't in the way" {
+  var plan = straight_run(-50, -30, -50, 50)
+  plan.rig.home_width = 15.8
+  expect gate_line(plan).starts_with("Gate, 21 to 39 ft")
+  plan.rig.home_width = 15.9
+  expect gate_line(plan).starts_with("Gate, 20 to 40 ft")
+}
+
+test "a thick fence is in the way on either face, and where the rig is inside it" {
+  // Its faces are 4 ft north and south of its line, so it's touched from 4.8 to 45.2 ft along.
+  var slanted = straight_run(-70, -15, -30, 15)
+  slanted.park.obstacles[0].strip.width = 10
+  expect gate_line(slanted).starts_with("Gate, 3 to 47 ft")
+
+  var wide = straight_run(-50, -30, -50, 50)
+  wide.park.obstacles[0].strip.width = 1000
+  expect gate_line(wide).starts_with("Gate, 20 to 40 ft")
+}
+
+test "a fence that's crossed twice has one stretch, which is due before the first crossing" {
+  // The rig turns left through half a circle of 100 ft, and crosses again at y = 200.
+  var plan = straight_run(-50, -30, -50, 300)
+  plan.moves = [forward(300), forward(314.5, 7.4), forward(400), back(1)]
+  expect gate_line(plan, passes: false)
+    == "Gate, 20 to 240 ft from (-50, -30) toward (-50, 300), before move 1"
+}
+
+test "a fence as long as the map has a stretch, whether it's crossed or driven along" {
+  expect gate_line(straight_run(-50, -100_000, -50, 100_000))
+    .starts_with("Gate, 99990 to 100010 ft")
+
+  // The rig covers x = -183 to 117.
+  expect gate_line(straight_run(-100_000, 0, 100_000, 0)).starts_with("Gate, 99815 to 100119 ft")
 }
 
 // A plan with a few things near its path, which are named "Thing 0" and so on.
