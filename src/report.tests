@@ -366,6 +366,78 @@ test "what the plain model touches is printed once, and comes down in time" (
   }
 }
 
+// The two numbers in a line under "Take down", or none if it all comes down.
+fn printed_stretch(line: Str) -> (F64, F64)? {
+  (_, some(rest)) = line.cut_text(", ") else panic("a line begins with a name")
+  (first, last) = rest.cut_text(" ft from ").0.cut_text(" to ")
+  (try first.to_float(), try last?.to_float())
+}
+
+// The least gap from the plain model's rig to the part of a fence that's between these two marks.
+fn gap_to_part(snapshots: [model.Snapshot], fence: park.Strip, first: F64, last: F64) -> F64 {
+  (from, to) = (plain.spot(fence.from), plain.spot(fence.to))
+  along = (to - from).normalize_or_zero()
+  model.least_gap(snapshots, plain.box(from + along * first, from + along * last, F64(fence.width)))
+}
+
+fn check_stretches(plan: Plan, snapshots: [model.Snapshot]) {
+  lines = lines_under("Take down", report_of(plan))
+  for fence in plan.park.obstacles.filter(each => each.kind is :fence) {
+    line = lines.first_where(each => each.starts_with("{fence.name}, ")) else continue
+    length = (plain.spot(fence.strip.to) - plain.spot(fence.strip.from)).length()
+    all = (length - 1e-9).ceil()
+    (first, last) = printed_stretch(line) else (0.0, all)
+    expect 0.0 <= first <= last <= all
+    expect line.contains(" toward ") == (first > 0.0 or last < all)
+
+    // What's left standing is clear, and so is a foot more. Between two of the checked points, a
+    // gap may be up to 0.05 ft less.
+    if first > 0.0 {
+      expect gap_to_part(snapshots, fence.strip, 0.0, first + 1.0) > 0.04
+    }
+
+    if last < all {
+      expect gap_to_part(snapshots, fence.strip, last - 1.0, length) > 0.04
+    }
+
+    // With a foot less at either end, there wouldn't be a foot to spare.
+    if length > 2.0 {
+      expect gap_to_part(snapshots, fence.strip, first, min(first + 2.0, length)) < 0.3
+      expect gap_to_part(snapshots, fence.strip, last - 2.0, min(last, length)) < 0.3
+    }
+  }
+}
+
+test "the plain model never touches what's left of a fence, and needs all that comes down" (
+  rig: Rig,
+  any_moves: List<Move>,
+  stray: Stray,
+) {
+  moves = model.comparable_moves(rig, any_moves.first_items(3))
+  snapshots = model.drive(rig, Plan.blank().start, moves)
+  drawn = Stray { ..stray, kind: :fence, is_removable: true, has_length: true }
+  var plan = plan_among(rig, moves, snapshots, [drawn, drawn, drawn])
+
+  // It begins beside the rig, so one copy is drawn the other way, and one goes on past the rig.
+  strip = plan.park.obstacles[0].strip
+  plan.park.obstacles[1].strip = park.Strip { ..strip, from: strip.to, to: strip.from }
+  plan.park.obstacles[2].strip.from =
+    model.nearest_point(plain.spot(strip.from) * 3.0 - plain.spot(strip.to) * 2.0)
+  check_stretches(plan, snapshots)
+}
+
+test "the plain model agrees with the stretches of fences all across the sample's path" {
+  var plan = sample.plan()
+  for n in 0..12 {
+    x = Tenths(n * 22 - 20)
+    _ = plan.park.add_obstacle(:fence, parks.strip(x, -100, x + 70, 110, 0.5))
+  }
+
+  plan.moves.truncate(4)
+  expect lines_under("Take down", report_of(plan)).count(line => line.contains(" toward ")) >= 10
+  check_stretches(plan, model.drive(plan.rig, plan.start, plan.moves))
+}
+
 // An obstacle north of the blank plan's rig.
 fn beside(name: Str, kind: park.Kind, y: Tenths, width: Tenths) -> Obstacle {
   strip = park.Strip { from: Point { x: -50, y }, to: Point { x: -40, y }, width }
