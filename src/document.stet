@@ -1,11 +1,14 @@
 // The plan that's being edited, with its review and its history.
 import ./plan { Plan }
+import ./report
 import ./review { Review, review }
 
 // The plans and the review are frozen because the screen copies its state for each key.
 pub type Document {
   pub readonly plan: Frozen<Plan>,
   pub readonly checked: Frozen<Review>,
+  // The plan's report, once it has been asked for.
+  written: Frozen<Text>? = none,
   past: List<Frozen<Plan>> = [],
   future: List<Frozen<Plan>> = [],
   // What the last change adjusted, if the next one may join it.
@@ -13,11 +16,24 @@ pub type Document {
 }
   // The verdict is never left over from an earlier plan.
   claim identical(@checked.value, review(@plan.value))
+  // Nor is the report.
+  claim if @written is some(kept) { kept.value == report.text(@plan.value, @checked.value) }
 
 pub fn Document.new(plan: Plan) -> Document {
   claim result.plan.value == plan
 
   Document { plan: Frozen.of(plan), checked: Frozen.of(review(plan)) }
+}
+
+// The view runs several times for each key, and many fences take a while to measure. So the report
+// is kept until the plan changes.
+pub fn Document.report(edit self) -> Frozen<Text> {
+  claim result.value == report.text(@plan.value, @checked.value)
+  claim identical(self, Document { ..old self, written: @written })
+
+  text = @written else Frozen.of(report.text(@plan.value, @checked.value))
+  @written = text
+  text
 }
 
 // Changes in a row that have the same topic are undone together, as when a key is held down.
@@ -68,5 +84,6 @@ pub fn Document.redo(edit self) -> Bool {
 
 fn Document.show(edit self, take plan: Frozen<Plan>) {
   @checked = Frozen.of(review(plan.value))
+  @written = none
   @plan = plan
 }

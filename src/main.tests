@@ -174,6 +174,22 @@ test "quitting saves the plan and prints its report" with scenarios {
   })
 }
 
+test "the stretches of the sample's fences are printed after q, and by --report" with scenarios {
+  take_down = """
+    Take down
+      Corner fence, 0 to 30 ft from (16, -18) toward (16, -70), before move 2
+      No. 13's front fence, 0 to 27 ft from (140, 17) toward (190, 17), before move 5
+    """
+  scenarios.run(main, autostart: false, () => {
+    app = start("park.json --sample")
+    app.type_text("q")
+    expect app.wait_for_exit(2s) == 0
+    expect app.terminal_output().replace("\r\n", "\n").contains("\n{take_down}\n\n")
+    printed = run_command("park.json --report")
+    expect printed.exit_code == 0 and printed.stdout.contains("\n{take_down}\n\n")
+  })
+}
+
 test "Ctrl-C, SIGTERM and a hangup save the last change" with scenarios {
   ending = each(none, some(unix.SignalKind.term), some(unix.SignalKind.hup))
   scenarios.run(main, autostart: false, () => {

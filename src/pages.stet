@@ -3,7 +3,6 @@ import extra/term_ui as ui
 import extra/tui { Run, Style }
 import ./app { App }
 import ./raster { Ink }
-import ./report
 
 pub const help = "↑↓ scroll"
 
@@ -57,8 +56,9 @@ const legend: List<(Ink, Text)> = [
   (:hit, "something fixed that's hit, or a rig that has jackknifed"),
 ]
 
-pub fn show_report(app: App) {
-  ui.scroll("report", () => paragraphs(report.text(app.plan(), app.checked())))
+pub fn show_report(edit app: App) {
+  report = app.document.report()
+  ui.scroll("report", () => paragraphs(report.value))
 }
 
 pub fn show_guide() {

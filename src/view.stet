@@ -42,7 +42,7 @@ pub fn show(edit app: App) {
       path_tab.handle_keys(edit app)
       beside_map(edit app, shown => path_tab.show(shown))
     }
-    :report => pages.show_report(app)
+    :report => pages.show_report(edit app)
     :help => pages.show_guide()
   }
 

@@ -16,8 +16,8 @@ const left = "\x1b[D"
 const not_counted = "Not counting what's held"
 
 // Types the keys, and returns the text on the screen.
-fn press(edit app: App, keys: Str) -> Text {
-  var session = ui.Session.new((80, 24))
+fn press(edit app: App, keys: Str, columns: Size = 80) -> Text {
+  var session = ui.Session.new((columns, 24))
   session.send_keys(keys, uses_alt: false)
   session.render((edit provider) => with ui.View = edit provider { show(edit app) }).text()
 }
@@ -366,6 +366,23 @@ test "the report and the help can be read to their ends" {
   expect press(edit app, down.repeat(20)).contains("25.2 ft  No. 13's front fence")
   expect press(edit app, "?{down.repeat(30)}").contains("a rig that has jackknifed")
   expect app.plan() == sample.plan()
+}
+
+test "the Report tab gives the stretch of each fence, and wraps a line that doesn't fit" {
+  var app = App(sample.plan())
+  expect press(edit app, "4{down.repeat(20)}", columns: 90)
+    .contains("\n  Corner fence, 0 to 30 ft from (16, -18) toward (16, -70), before move 2")
+  expect press(edit app, down.repeat(20), columns: 90)
+    .contains("\n  No. 13's front fence, 0 to 27 ft from (140, 17) toward (190, 17), before move 5")
+  expect press(edit app, down.repeat(20)).contains("toward (190, 17), before move┃\n5 ")
+}
+
+test "the Report tab follows a change, an undo and a redo" {
+  var app = App(sample.plan())
+  expect press(edit app, "4").contains("A 16 by 76 ft home")
+  expect press(edit app, "2{right}4").contains("A 16 by 81 ft home")
+  expect press(edit app, "u").contains("A 16 by 76 ft home")
+  expect press(edit app, "U").contains("A 16 by 81 ft home")
 }
 
 // Lets a search run to its end, and returns the text on the screen.
