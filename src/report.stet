@@ -154,6 +154,14 @@ fn take_down_line(obstacle: Obstacle, legs: [Leg], move: Size) -> Text {
   claim result.starts_with("{obstacle.name}, ")
   claim result.ends_with(if move == 0 { ", before the start" } else { ", before move {move}" })
 
+  // It gives the stretch if there is one, from the end that it's measured from.
+  spec drawn = obstacle.strip
+  claim if stretch_of(obstacle, legs) is some(part) {
+    result.starts_with(
+      "{obstacle.name}, {part.first} to {part.last} ft from {place(drawn.from)} toward {place(drawn.to)}, "
+    )
+  }
+
   (from, to) = (obstacle.strip.from, obstacle.strip.to)
   location = if stretch_of(obstacle, legs) is some(part) {
     "{part.first} to {part.last} ft from {place(from)} toward {place(to)}"
