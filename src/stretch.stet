@@ -71,6 +71,7 @@ fn last_clear_mark(legs: [Leg], fence: Shape, side: Side, from: Int, toward: Int
 
   var clear = from, touched = toward
   while (touched - clear).abs() > 1 {
+    // The two marks close in on each other, and each has been checked once it has moved.
     invariant from <= clear < touched <= toward or toward <= touched < clear <= from
     invariant clear == from or is_clear(legs, piece(fence, side, clear))
     invariant touched == toward or is_touched(legs, piece(fence, side, touched))
