@@ -42,6 +42,9 @@ passed = report(plan)
 assert passed.returncode == 0, passed.stderr or passed.stdout[:500]
 take_down = passed.stdout.split("\nTake down\n")[1].split("\n\n")[0].splitlines()
 assert [line.split(",")[0].strip() for line in take_down] == [f"Gate {n}" for n in range(1000)]
+for n, line in enumerate(take_down):
+    x = 100 + n * 10
+    assert line.startswith(f"  Gate {n}, 10 to 30 ft from ({x}, -20) toward ({x}, 20), before move "), line
 
 # From 430 ft short of the end, it finds the rest of the way between the homes and the trees.
 lane = {"from": {"x": 0, "y": 0}, "to": {"x": 10300, "y": 0}, "width": 20}
