@@ -26,6 +26,16 @@ It needs a terminal of 80 by 24 or more, with a font that has Braille dots. A la
 
 The map is flat, and no wheel slides. So the plan knows nothing of slopes, wires, soft ground, or dollies that move a home sideways. Backing magnifies every small error, so in a long reverse the driver has to steer to the path, and can't just hold the printed angles. The hitch is judged on the path as traced, so a very long reverse doesn't fail for its length.
 
+## How much of a fence comes down
+
+Where the rig crosses a removable fence, "Take down" gives the stretch that's in the way, and the move that it must be down for:
+
+    Corner fence, 0 to 30 ft from (16, -18) toward (16, -70), before move 2
+
+The feet are measured along the fence, from the end that's named first. A place is in the way if the truck, the tongue or the home comes under a tenth of a foot from it, on either face. The stretch has a foot to spare at each end, and is then rounded outward to whole feet, but never below 0 or above the fence's length rounded up.
+
+If that comes to the whole fence, the line just gives its two ends, as it does for a removable home or hedge. A home, a tree or a hedge always comes down whole. A fence that's crossed in two places has one stretch that takes in both, so draw it in sections to keep the middle.
+
 ## Finding the moves
 
 On the Path tab, `a` keeps the start and the moves through the selected one, and replaces the rest with moves that it finds. With Start selected, it finds the whole path. While the screen says `Searching`, Esc gives up, `q` and Ctrl-C give up and quit, and other keys are ignored. The found moves are ordinary ones, and one `u` brings back the old path.
@@ -33,7 +43,7 @@ On the Path tab, `a` keeps the start and the moves through the selected one, and
 - The finished plan passes, and has 12 new moves at most.
 - All through them, the middle of the truck's rear axle stays within 10 ft of a lane or the lot. So draw the lanes first.
 - The truck doesn't end shut in. The middle of the home's front wall is at most 10 ft farther from a lane than the middle of its back wall is.
-- Among the ways that it finds, it prefers fewer things to take down, then a foot of room from everything fixed, then fewer moves.
+- Among the ways that it finds, it prefers fewer things to take down, then a foot of room from everything fixed, then fewer moves. It counts the things, and not their feet.
 
 **It may miss the best way, or every way.** It tries a fixed number of moves, picked at random from fixed seeds. So the same plan and selection always give the same moves, but finding none doesn't show that the home is too long. It misses most where there's little room, or the way is very long. It can help to lay the first moves by hand, and search from there.
 
@@ -60,12 +70,14 @@ The check skips points that are too far from an obstacle to matter. So the proof
 - In a plan that passes, the hitch is within its limit at both ends of every move, no move steers past the lock, and no corner of the home ends more than a millionth of a foot outside its lot.
 - In a plan that passes, the truck is a tenth of a foot from the home, to within rounding, at every bend of the hitch up to the greatest at either end of any move. That takes as given that once they meet, they stay met until a front corner of the truck points straight at the home, and that they meet there if they do anywhere beyond. That premise is only tested, and so is the meeting angle that's printed.
 - A plan that keeps to those limits and touches nothing fixed does pass, if the truck is a tenth of a foot from the home at the one bend that's measured for each move. That the move really reaches that bend is only tested.
-- The stored verdict is always that of the current plan, through every edit, undo and redo. The report, the list of problems and the map are only ever made from a plan with its own verdict. The map's cache and the rest of the screen are only tested.
+- The stored verdict is always that of the current plan, and so is the report that's kept for the Report tab, through every edit, undo and redo. The report, the list of problems and the map are only ever made from a plan with its own verdict. The map's cache and the rest of the screen are only tested.
 
 **The report**
 - Its first line is the verdict, and with `--report` so is the exit code.
 - Pass or fail, "Take down" has a line for every removable obstacle that's touched, with its name and the first move that touches it. †
 - No obstacle has two lines there, and none has one that's fixed or isn't touched.
+- Where a fence's line gives a stretch, the rig touches nothing that's left standing, nor the foot next to it. † Cutting the fence's shape at a mark is only tested, here and in the next line.
+- No more of a fence comes down than that takes: if over 2 ft do, a foot less at either end would leave no foot to spare. Nothing but a fence is given a stretch, and a stretch is never all of it.
 - Each final gap is printed beside its own neighbor's name, and is no larger than the measured gap, to a billionth of a foot. Nothing within 30 ft is left out. That the nearest home is listed beyond that is only tested.
 
 **Found moves**
@@ -92,7 +104,7 @@ The range of every number and the text of every name are checked when a file is 
 
 The geometry under those proofs is tested: where the rig goes and where its parts lie, the gap between two shapes, the distance outside the lot, that the checked points are close enough and reach the end of each move, and that the hitch bends most at an end of a move.
 
-A separate, slow model of towing has its own shapes and its own way to measure a gap. On generated rigs, paths and obstacles, it's compared with the tracing, the touches, the meeting angle, the move in which the truck first meets the home, the verdict, the shading, and the fences and final gaps in the printed report. It only follows a few moves of up to twice the towed length, or half of that in reverse, so longer ones are compared with the textbook curves. After a reverse of many times the towed length, the traced hitch angle can be far from the exact one, since backing magnifies even a rounding error about 2.7 times for each towed length (56 ft by default). Forward 2,000 ft and then back 2,200, both at 3° left, passes with the hitch at 13.8°, where exact arithmetic gives a jackknife.
+A separate, slow model of towing has its own shapes and its own way to measure a gap. On generated rigs, paths and obstacles, it's compared with the tracing, the touches, the meeting angle, the move in which the truck first meets the home, the verdict, the shading, and the fences, their stretches and the final gaps in the printed report. It only follows a few moves of up to twice the towed length, or half of that in reverse, so longer ones are compared with the textbook curves. After a reverse of many times the towed length, the traced hitch angle can be far from the exact one, since backing magnifies even a rounding error about 2.7 times for each towed length (56 ft by default). Forward 2,000 ft and then back 2,200, both at 3° left, passes with the hitch at 13.8°, where exact arithmetic gives a jackknife.
 
 Nothing about the shading is proved. It's tested in the dots and in the cells that reach the screen, from close up to 500 ft a dot. So is that an obstacle in view is drawn, however small it is.
 
@@ -101,5 +113,7 @@ The rig's measurements in the report, the rest of its wording, the screen, the k
 That a search finds a way where there is one, which way it prefers, how long it takes and what `--find` prints are tested. The slow model drives the ways that are found, for the usual rig and for generated ones, and measures them against the obstacles, the lanes and the lot.
 
 Every edit checks the whole plan again. That takes a few milliseconds for the sample, a tenth of a second for 400 obstacles crowded along 20 moves, and about two seconds for 3,000 along 200.
+
+The stretches are measured only when the report is wanted, and the Report tab keeps them until the plan changes. That adds about a second for 1,000 fences along those 200 moves, or five if each is as long as the map. It's slowest where a fence runs within inches of the rig: 20 seconds for a mile of that, driven 200 times.
 
 A search takes up to about 3 seconds in a park of the sample's size, and reads Esc within half a second. It checks the whole plan for each way that it tries, so after those 200 moves among 3,000 obstacles it takes about 20 seconds, and can be as slow to answer a key.
