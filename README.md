@@ -66,35 +66,37 @@ The check skips points that are too far from an obstacle to matter. So the proof
 
 **The verdict**
 - A plan that passes touches no fixed obstacle at any of those points. †
-- No part of the rig is left out of that check. Each obstacle has its drawn length and width, with round ends for a tree or a hedge and square ones for the rest. Which way it points is only tested.
+- That check covers the truck, the tongue and the whole home. Each obstacle has its drawn length and width, with round ends for a tree or a hedge and square ones for the rest. Which way an obstacle points, and the size of the truck and the tongue, are only tested.
 - In a plan that passes, the hitch is within its limit at both ends of every move, no move steers past the lock, and no corner of the home ends more than a millionth of a foot outside its lot.
-- In a plan that passes, the truck is a tenth of a foot from the home, to within rounding, at every bend of the hitch up to the greatest at either end of any move. That takes as given that once they meet, they stay met until a front corner of the truck points straight at the home, and that they meet there if they do anywhere beyond. That premise is only tested, and so is the meeting angle that's printed.
-- A plan that keeps to those limits and touches nothing fixed does pass, if the truck is a tenth of a foot from the home at the one bend that's measured for each move. That the move really reaches that bend is only tested.
+- In a plan that passes, the truck stays at least a tenth of a foot from the home, to within rounding, at every bend of the hitch up to the greatest at the end of any move. Each move is measured at just one bend, where the two should be nearest. That they are nearest there is only tested, and so is the meeting angle that's printed.
+- A plan does pass if it keeps to the hitch limit and the lock, touches nothing fixed, ends on its lot, and has the truck clear of the home at each move's measured bend. That the move really reaches that bend is only tested.
 - The stored verdict is always that of the current plan, and so is the report that's kept for the Report tab, through every edit, undo and redo. The report, the list of problems and the map are only ever made from a plan with its own verdict. The map's cache and the rest of the screen are only tested.
 
 **The report**
 - Its first line is the verdict, and with `--report` so is the exit code.
 - Pass or fail, "Take down" has a line for every removable obstacle that's touched, with its name and the first move that touches it. †
 - No obstacle has two lines there, and none has one that's fixed or isn't touched.
-- Where a fence's line gives a stretch, the rig touches nothing that's left standing, nor the foot next to it. † Cutting the fence's shape at a mark is only tested, here and in the next line.
-- No more of a fence comes down than that takes: if over 2 ft do, a foot less at either end would leave no foot to spare. Nothing but a fence is given a stretch, and a stretch is never all of it.
+- Where a fence's line gives a stretch, the rig touches nothing that's left standing, nor the foot to spare beside it. † It may still pass within inches of the standing part, with no close call listed.
+- If over 2 ft of a fence come down, a foot less at either end would leave no foot to spare. That says nothing of the middle, which comes down even where the rig never touches it.
+- Only a fence is given a stretch, and a stretch is never all of it. In all three of these rules, finding where each foot of the fence lies on the ground is only tested.
 - Each final gap is printed beside its own neighbor's name, and is no larger than the measured gap, to a billionth of a foot. Nothing within 30 ft is left out. That the nearest home is listed beyond that is only tested.
 
 **Found moves**
 
-Nothing is proved about how moves are looked for. Each way is checked against the rules on every search, and what's proved is that none is given out without that.
+Nothing is proved about how moves are looked for. Every search checks its ways against the rules, and it's proved that it only gives out one that has passed.
 - A found plan passes, by the same verdict as any other, and adds 1 to 12 moves.
 - At every tenth of a foot of those moves, the middle of the truck's rear axle is within 10 ft of a lane or the lot, to a millionth of a foot. That it stays there in between is only tested.
 - The home's front wall ends at most 10 ft farther from a lane than its back wall. Measuring those two distances is only tested.
 - A search begins from the plan through the selected move, and what it finds has that park, rig, start and those moves. That no key changes the plan while it runs is only tested.
 - Beginning a search, and each step of one, leaves the plan and its undo history as they were, unless it ends with such a way. Giving up is only tested.
 - A search can't read the clock or anything else outside the plan.
-- It says to fix the path just when the kept part has a fault, and that the home is on its lot just when that passes. It never begins with no lane, or with the truck too far from one and from the lot. The rest about the messages is only tested.
+- The check before a search answers "fix the path" just when the kept part has a fault, and "already on its lot" just when that part passes. It also refuses if there's no lane, or the truck is too far from the lanes and the lot. That the search then stops, and the rest about its messages, is only tested.
 
 **The drawing**
-- Undo and redo lose no version of the plan. A change keeps the plan that it replaces, unless it goes on with the same adjustment. That the keys do those things is only tested.
-- Only one function can write a file, and `--report` and `--find` never call it. It refuses unless the file is missing or has the bytes that are on record as last read or written, and a file that isn't a plan is refused when it's opened. Keeping that record through failed saves is only tested.
-- An editing session never ends without an error unless its last save succeeded. That a save writes the plan on the screen, when the earlier saves happen, and what a crash leaves are only tested.
+- Undo and redo lose no version of the plan, though a new change drops what could have been redone. A change can be undone, and a run of the same adjustment counts as one. That the keys do those things is only tested.
+- `--report` and `--find` never write a file.
+- Nothing but a save writes a file, and a save only replaces what the program remembers reading as a plan or writing itself. That it remembers correctly from one save to the next is only tested.
+- If the save on the way out fails, the program ends with an error. That a save writes the plan on the screen, when the earlier saves happen, and what a crash leaves are only tested.
 
 ## What's checked at run time
 
