@@ -23,3 +23,27 @@ These were tried too. They're as NOTES.md says, and the owner has settled them.
 - A search missed a lot that's 9,100 ft straight ahead, though it found one at 6,100 ft.
 - Forward 2,000 ft and back 2,200, both at 3° left, passes.
 - Closing the terminal while it says NOT SAVED loses the changes, and `q` drops what's held.
+
+## 2027-01-07, a second look at the same program
+
+One bug was found. It's a small one, and `u` mends what it does.
+
+### Bug: Esc doesn't give up a search if `[` follows it
+- **Input.** Run `movein new.json --sample` at 80 by 24. Press Tab to select Start, and `a`. While the screen says `Searching`, in its first half second or so, press Esc. A quarter of a second later, press `[` to turn the start.
+- **The right answer.** The search ends, and the six moves that were laid by hand stay. NOTES.md's rule 12 says that a search that's given up changes nothing. It also says that one can be given up for as long as the screen says `Searching`, and that Esc is told from an arrow in a twentieth of a second.
+- **What it did.** Both keys were lost, and the search ran on. It said `Found 4 moves.`, and saved those four in place of the six. One `u` brings them back, but not after `q`.
+- **How often.** With 0.1 to 0.25 s between the keys, it happened in all 14 tries, in tmux and on a plain pseudo-terminal. At 0.3 s it happened in 3 of 6, and at 0.4 s in none of 4. With the start moved to (0, -1200), its lane drawn to (0, -1300) and move 1 made 1,165 ft, it still happened at 0.5 s, in 2 of 4.
+- **What does work.** Esc alone, or followed by `]`, `s`, an arrow or another Esc, gave the search up each time. With no search running, Esc and then `[` are two keys at 0.1 s apart.
+- **Esc alone is slower than README.md says,** which is half a second in a park of the sample's size. In 20 tries it took 0.27 to 0.57 s in the sample, and 0.48 to 0.92 s with that longer lane.
+
+### What else was tried
+The last review compared reports with a model, so this one looked mostly at the screen of a real terminal, and at timing.
+- The shading that tmux shows, against a towing model written for this review, at three sizes and with zooms and scrolls. All 11,085 swept cells were shaded, and none that was well clear of the rig.
+- 200 searches in parks of up to 20 trees, built around a known way of 1 to 4 moves. Each found a way with nothing to take down, and with no more moves than the known one. Five parks of streets, with 46 to 1,117 obstacles, each gave a way within 9 s.
+- Keys that are held down during a search, typed in one burst, or pressed during a playback. Close-ups at 240 by 65, where an edit takes a tenth of a second at most.
+- Names with emoji, right-to-left text, invisible characters, quotes or 300 letters, and pasted line breaks and escapes. Esc and Ctrl-C while naming.
+- Files with hundredths, exponents, huge numbers, nulls, repeated fields or a byte-order mark. Each was read rightly, or refused with the field's name.
+- A missing folder, redirected input and output, `NO_COLOR`, `TERM=dumb`, and a terminal of 60 by 12.
+
+### A gap for the owner to decide
+**A slow report holds up the save.** README.md names the slow case, but not this result of it. Start the default rig at (0, 0), heading 90°, with a removable fence 0.5 ft wide from (0, 8.5) to (5280, 8.3). Go forward and back 5,280 ft, 100 times each. Press `f`, then `4` at once, and close the terminal 1.5 s later. The report takes 40 s, and the program ends after 5 s without the new move, having never said NOT SAVED. NOTES.md says that a change is saved within about half a second, and again on the way out. It isn't counted as a bug, since no real plan is like that: in the park of 1,117 obstacles, the same keys lost nothing.
