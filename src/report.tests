@@ -34,6 +34,8 @@ test "the sample's report has the maneuver, the fences and the gaps" {
       No. 13's front fence, 0 to 27 ft from (140, 17) toward (190, 17), before move 5
 
     Close calls on the way
+        0.5 ft  No. 13's front fence (left standing), missed by the rear overhang, 24.8 ft into move 5
+        0.9 ft  Corner fence (left standing), missed by the home, 58.5 ft into move 2
         1.6 ft  Old oak, missed by the home, 40.1 ft into move 3
 
     Final gaps to neighbors
@@ -330,6 +332,35 @@ test "a fence as long as the map has a stretch, whether it's crossed or driven a
 
   // The rig covers x = -183 to 117.
   expect gate_line(straight_run(-100_000, 0, 100_000, 0)).starts_with("Gate, 99815 to 100119 ft")
+}
+
+fn close_call_lines(plan: Plan) -> List<Text> {
+  lines_under("Close calls on the way", report_of(plan))
+}
+
+// The one line under "Close calls on the way".
+fn close_call_line(plan: Plan) -> Text {
+  lines = close_call_lines(plan)
+  expect lines.size == 1
+  lines[0]
+}
+
+test "a fence that's left standing an inch and a half from the home is a close call" {
+  plan = straight_run(-50, 8, 50, 9)
+  expect gate_line(plan) == "Gate, 0 to 37 ft from (-50, 8) toward (50, 9), before move 1"
+  expect close_call_line(plan).starts_with("0.1 ft  Gate (left standing), missed by the home, ")
+  expect close_call_line(plan).ends_with(" ft into move 1")
+}
+
+test "a fence has one close call for both of its ends, and none if it all comes down" {
+  expect close_call_line(straight_run(-50, -30, -50, 50))
+    .starts_with("2.0 ft  Gate (left standing), missed by the home, ")
+  expect close_call_lines(straight_run(-50, -10, -50, 10)).is_empty()
+}
+
+test "a fence's close call is for its nearer end, whichever way it's drawn" {
+  plan = each(straight_run(-50, -30.4, -50, 49.6), straight_run(-50, 49.6, -50, -30.4))
+  expect close_call_line(plan).starts_with("1.6 ft  Gate (left standing), missed by the home, ")
 }
 
 // A plan with a few things near its path, which are named "Thing 0" and so on.
