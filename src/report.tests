@@ -439,6 +439,55 @@ fn check_stretches(plan: Plan, snapshots: [model.Snapshot]) {
   }
 }
 
+// The least gap from the plain model's rig to whatever the report leaves standing of an obstacle.
+fn gap_to_standing(snapshots: [model.Snapshot], obstacle: Obstacle, take_down: [Text]) -> F64 {
+  line = take_down.first_where(each => each.starts_with("{obstacle.name}, "))
+    else return model.least_gap(snapshots, plain.obstacle(obstacle))
+  (first, last) = printed_stretch(line) else return F64.infinity()
+  strip = obstacle.strip
+  length = (plain.spot(strip.to) - plain.spot(strip.from)).length()
+  var least = F64.infinity()
+  for (from, to) in [(0.0, first), (last, length)] {
+    if to - from > 1e-9 { least = min(least, gap_to_part(snapshots, strip, from, to)) }
+  }
+
+  least
+}
+
+// Whatever stands while the rig goes by has one line if it's missed by under 3 ft, and else none.
+fn check_close_calls(plan: Plan, snapshots: [model.Snapshot]) {
+  report = report_of(plan)
+  take_down = lines_under("Take down", report)
+  calls = lines_under("Close calls on the way", report).map(line => {
+    (feet, rest) = line.cut_text(" ft  ")
+    (feet.to_float() else panic("a line begins with a gap"), Text(rest else ""))
+  })
+
+  expect calls.map(call => call.0).is_sorted()
+
+  for obstacle in plan.park.obstacles {
+    if report.contains("{obstacle.name} is hit by") { continue }
+    is_cut = take_down.any(line => line.starts_with("{obstacle.name}, "))
+    name = if is_cut { "{obstacle.name} (left standing)" } else { Text(obstacle.name) }
+    printed = calls.filter(call => call.1.starts_with("{name}, missed by "))
+
+    // Each of the two looks at points of its own, and the printed gap is rounded down.
+    gap = gap_to_standing(snapshots, obstacle, take_down)
+    expect printed.size <= 1 and (printed.size == 1 or gap > 2.94)
+    for (feet, _) in printed { expect 0.0 < feet < 3.0 and gap - 0.3 < feet < gap + 0.06 }
+  }
+}
+
+test "whatever the plain model misses by under 3 ft is a close call, with its gap" (
+  rig: Rig,
+  any_moves: List<Move>,
+  strays: List<Stray>,
+) {
+  moves = model.comparable_moves(rig, any_moves.first_items(3))
+  snapshots = model.drive(rig, Plan.blank().start, moves)
+  check_close_calls(plan_among(rig, moves, snapshots, strays), snapshots)
+}
+
 test "the plain model never touches what's left of a fence, and needs all that comes down" (
   rig: Rig,
   any_moves: List<Move>,
@@ -455,6 +504,7 @@ test "the plain model never touches what's left of a fence, and needs all that c
   plan.park.obstacles[2].strip.from =
     model.nearest_point(plain.spot(strip.from) * 3.0 - plain.spot(strip.to) * 2.0)
   check_stretches(plan, snapshots)
+  check_close_calls(plan, snapshots)
 }
 
 test "the plain model agrees with the stretches of fences all across the sample's path" {
@@ -466,7 +516,9 @@ test "the plain model agrees with the stretches of fences all across the sample'
 
   plan.moves.truncate(4)
   expect lines_under("Take down", report_of(plan)).count(line => line.contains(" toward ")) >= 10
-  check_stretches(plan, model.drive(plan.rig, plan.start, plan.moves))
+  snapshots = model.drive(plan.rig, plan.start, plan.moves)
+  check_stretches(plan, snapshots)
+  check_close_calls(plan, snapshots)
 }
 
 // An obstacle north of the blank plan's rig.
