@@ -16,7 +16,7 @@ None.
 10. A found plan always passes, with its numbers as they're saved and printed. All through its found moves, the middle of the truck's rear axle stays within 10 ft of a lane or the lot.
 11. A search never changes the park, the rig, the start or the moves that I kept.
 12. A search that fails, or that I give up, changes nothing.
-13. The rig never touches a part of a removable fence that the report leaves standing.
+13. The rig never touches a part of a removable fence that the report leaves standing, and a miss by under 3 ft is always listed as a close call.
 
 ## Other rules
 - Distances are in feet and headings are compass headings, each kept to a tenth. A position is feet east and north.
@@ -40,10 +40,11 @@ None.
 - Each thing that's drawn is one obstacle, with one line under "Take down" at most. A home, a tree or a hedge comes down whole. So does a fence whose stretch runs from 0 to its length rounded up, or that has no length.
 - A fence's stretch runs from the first place that's in the way to the last, with a foot to spare at each end, rounded outward to whole feet, and kept between 0 and its length rounded up. A place is the fence's whole thickness there, so one that's exactly a tenth of a foot from the rig isn't in the way.
 - A fence that's crossed in two places has one stretch, with all that's between them, and it's all due before the first move that touches any of it. Draw it in sections to keep the middle.
-- The map, the line beside the verdict, the close calls and the final gaps treat a fence as one thing, however little of it comes down.
+- The map, the line beside the verdict and the final gaps treat a fence as one thing, however little of it comes down.
 - A dot of the map is shaded if the rig covers its middle. Zoomed far out, the shading is never drawn narrower than a dot. A character cell that has both a line and a shaded dot shows the line on the shading's background.
 - A thing that's smaller than a dot is drawn as one dot or a few.
 - A close call is a miss by under 3 ft. It's measured at the checked points, so the true gap may be up to 0.05 ft less.
+- Only what's left standing of a touched fence can be a close call. What comes down counts as gone for the whole path, even before the move that it's due for.
 - A final gap is from the home's walls, without the tongue or the truck, and is rounded down. A neighbor is anything within 30 ft, and the nearest home however far it is.
 - A coordinate is within 100,000 ft of the origin, a move is 0.1 ft to a mile long and steers 55° at most, and a thing is 0.1 to 1,000 ft wide. src/rig.stet has the rig's ranges. A key that would pass one is refused with a notice, and a file that does is refused whole.
 - A search adds 12 moves at most. It never ends with the middle of the home's front wall more than 10 ft farther from the nearest lane than the middle of its back wall is from its own. A lane has its drawn width and round ends, and exactly 10 ft is allowed, here and in rule 10.

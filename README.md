@@ -36,6 +36,10 @@ The feet are measured along the fence, from the end that's named first. A place 
 
 If that comes to the whole fence, the line just gives its two ends, as it does for a removable home or hedge. A home, a tree or a hedge always comes down whole. A fence that's crossed in two places has one stretch that takes in both, so draw it in sections to keep the middle.
 
+The foot to spare is along the fence, so the rig may still pass within inches of what's left. A miss by under 3 ft is a close call, as it is for anything else, and each fence has one line at most, for its nearest miss:
+
+    0.5 ft  No. 13's front fence (left standing), missed by the rear overhang, 24.8 ft into move 5
+
 ## Finding the moves
 
 On the Path tab, `a` keeps the start and the moves through the selected one, and replaces the rest with moves that it finds. With Start selected, it finds the whole path. While the screen says `Searching`, Esc gives up, `q` and Ctrl-C give up and quit, and other keys are ignored. The found moves are ordinary ones, and one `u` brings back the old path.
@@ -76,7 +80,7 @@ The check skips points that are too far from an obstacle to matter. So the proof
 - Its first line is the verdict, and with `--report` so is the exit code.
 - Pass or fail, "Take down" has a line for every removable obstacle that's touched, with its name and the first move that touches it. †
 - No obstacle has two lines there, and none has one that's fixed or isn't touched.
-- Where a fence's line gives a stretch, the rig touches nothing that's left standing, nor the foot to spare beside it. † It may still pass within inches of the standing part, with no close call listed.
+- Where a fence's line gives a stretch, the rig touches nothing that's left standing, nor the foot to spare beside it. †
 - If over 2 ft of a fence come down, a foot less at either end would leave no foot to spare. That says nothing of the middle, which comes down even where the rig never touches it.
 - Only a fence is given a stretch, and a stretch is never all of it. In all three of these rules, finding where each foot of the fence lies on the ground is only tested.
 - Each final gap is printed beside its own neighbor's name, and is no larger than the measured gap, to a billionth of a foot. Nothing within 30 ft is left out. That the nearest home is listed beyond that is only tested.
@@ -106,7 +110,7 @@ The range of every number and the text of every name are checked when a file is 
 
 The geometry under those proofs is tested: where the rig goes and where its parts lie, the gap between two shapes, the distance outside the lot, that the checked points are close enough and reach the end of each move, and that the hitch bends most at an end of a move.
 
-A separate, slow model of towing has its own shapes and its own way to measure a gap. On generated rigs, paths and obstacles, it's compared with the tracing, the touches, the meeting angle, the move in which the truck first meets the home, the verdict, the shading, and the fences, their stretches and the final gaps in the printed report. It only follows a few moves of up to twice the towed length, or half of that in reverse, so longer ones are compared with the textbook curves. After a reverse of many times the towed length, the traced hitch angle can be far from the exact one, since backing magnifies even a rounding error about 2.7 times for each towed length (56 ft by default). Forward 2,000 ft and then back 2,200, both at 3° left, passes with the hitch at 13.8°, where exact arithmetic gives a jackknife.
+A separate, slow model of towing has its own shapes and its own way to measure a gap. On generated rigs, paths and obstacles, it's compared with the tracing, the touches, the meeting angle, the move in which the truck first meets the home, the verdict, the shading, and the fences, their stretches, the close calls and the final gaps in the printed report. It only follows a few moves of up to twice the towed length, or half of that in reverse, so longer ones are compared with the textbook curves. After a reverse of many times the towed length, the traced hitch angle can be far from the exact one, since backing magnifies even a rounding error about 2.7 times for each towed length (56 ft by default). Forward 2,000 ft and then back 2,200, both at 3° left, passes with the hitch at 13.8°, where exact arithmetic gives a jackknife.
 
 Nothing about the shading is proved. It's tested in the dots and in the cells that reach the screen, from close up to 500 ft a dot. So is that an obstacle in view is drawn, however small it is.
 

@@ -1,13 +1,15 @@
 // Puts a reviewed plan into words.
-import ./clearance { Approach, Gap, in_feet, is_rounded_down, nearest_part, rolled_at, round_down }
-import ./geometry { Vector, to_compass }
+import ./clearance {
+  Approach, Gap, in_feet, is_rounded_down, nearest_approach, nearest_part, rolled_at, round_down,
+}
+import ./geometry { Shape, Vector, to_compass }
 import ./meeting { meeting_angle }
 import ./park { Obstacle }
 import ./path { Move }
 import ./plan { Plan }
-import ./review { Review, parked_home, review }
+import ./review { Review, close_call, parked_home, review }
 import ./route { Leg, Pose }
-import ./stretch { stretch_of }
+import ./stretch { Stretch, left_standing, stretch_of }
 import ./units { Point, Tenths, brief }
 
 // Whatever is within 30 ft of the parked home is a neighbor.
@@ -21,8 +23,8 @@ pub fn text(plan: Plan, checked: Review) -> Text {
 
   // Whether it passes or fails, each line of these lists is printed once, under its own title.
   claim result.bytes.ends_with(
-    listing("Take down", take_down(plan, checked))
-      + listing("Close calls on the way", close_calls(plan, checked))
+    listing("Take down", take_down(plan, checked, cuts_in(plan, checked)))
+      + listing("Close calls on the way", close_calls(plan, checked, cuts_in(plan, checked)))
       + listing("Final gaps to neighbors", final_gaps(plan, checked))
   )
 
@@ -39,8 +41,9 @@ pub fn text(plan: Plan, checked: Review) -> Text {
   )
   if not checked.passes() { report.add(section("Problems", problems(plan, checked))) }
   report.add(section("Maneuver", maneuver(plan, checked)))
-  report.add(section("Take down", take_down(plan, checked)))
-  report.add(section("Close calls on the way", close_calls(plan, checked)))
+  cuts = cuts_in(plan, checked)
+  report.add(section("Take down", take_down(plan, checked, cuts)))
+  report.add(section("Close calls on the way", close_calls(plan, checked, cuts)))
   report.add(section("Final gaps to neighbors", final_gaps(plan, checked)))
   report
 }
@@ -94,7 +97,7 @@ pub fn problems(plan: Plan, checked: Review) -> List<Text> {
   for index in checked.hits {
     obstacle = plan.park.obstacles[index]
     touch = checked.approaches[index] else panic("a hit is an approach")
-    found.push((touch.move, "{obstacle.name} is hit {encounter(checked, obstacle, touch)}"))
+    found.push((touch.move, "{obstacle.name} is hit {encounter(checked, obstacle.shape(), touch)}"))
   }
 
   var lines = found.sorted_by(each => each.0).map(each => each.1)
@@ -136,34 +139,52 @@ fn stop(pose: Pose) -> Text {
   "{position(pose.axle)}, heading {compass(pose.heading)}°, hitch {degrees_up(pose.hitch_degrees())}°"
 }
 
+// For each obstacle, the stretch that comes down, if it's a fence that's partly left standing.
+fn cuts_in(plan: Plan, checked: Review) -> List<Stretch?> {
+  spec obstacles = plan.park.obstacles
+  claim result.size == obstacles.size
+  claim every index, obstacle in obstacles {
+    result[index]
+      == if checked.take_down.has(index) { stretch_of(obstacle, checked.legs) } else { none }
+  }
+
+  List.filled_by(plan.park.obstacles.size, index => {
+    if checked.take_down.has(index) {
+      stretch_of(plan.park.obstacles[index], checked.legs)
+    } else {
+      none
+    }
+  })
+}
+
 // A line for each thing to take down. It says where, since two may have the same name.
-fn take_down(plan: Plan, checked: Review) -> List<Text> {
+fn take_down(plan: Plan, checked: Review, cuts: [Stretch?]) -> List<Text> {
   claim result.size == checked.take_down.size
   claim every at, index in checked.take_down {
     checked.approaches[index] is some(touch)
-      and result[at] == take_down_line(plan.park.obstacles[index], checked.legs, touch.move)
+      and result[at] == take_down_line(plan.park.obstacles[index], cuts[index], touch.move)
   }
 
   checked.take_down.map(index => {
     touch = checked.approaches[index] else panic("a touch is an approach")
-    take_down_line(plan.park.obstacles[index], checked.legs, touch.move)
+    take_down_line(plan.park.obstacles[index], cuts[index], touch.move)
   })
 }
 
-fn take_down_line(obstacle: Obstacle, legs: [Leg], move: Size) -> Text {
+fn take_down_line(obstacle: Obstacle, cut: Stretch?, move: Size) -> Text {
   claim result.starts_with("{obstacle.name}, ")
   claim result.ends_with(if move == 0 { ", before the start" } else { ", before move {move}" })
 
   // It gives the stretch if there is one, from the end that it's measured from.
   spec drawn = obstacle.strip
-  claim if stretch_of(obstacle, legs) is some(part) {
+  claim if cut is some(part) {
     result.starts_with(
       "{obstacle.name}, {part.first} to {part.last} ft from {place(drawn.from)} toward {place(drawn.to)}, "
     )
   }
 
   (from, to) = (obstacle.strip.from, obstacle.strip.to)
-  location = if stretch_of(obstacle, legs) is some(part) {
+  location = if cut is some(part) {
     "{part.first} to {part.last} ft from {place(from)} toward {place(to)}"
   } else if from == to {
     "at {place(from)}"
@@ -174,15 +195,33 @@ fn take_down_line(obstacle: Obstacle, legs: [Leg], move: Size) -> Text {
   "{obstacle.name}, {location}, before {if move == 0 { "the start" } else { "move {move}" }}"
 }
 
-fn close_calls(plan: Plan, checked: Review) -> List<Text> {
+// A line for each obstacle that's nearly hit, or that has a part left standing which is.
+fn close_calls(plan: Plan, checked: Review, cuts: [Stretch?]) -> List<Text> {
   var calls = List<(Gap, Text)>()
   for index, obstacle in plan.park.obstacles {
     if checked.approaches[index] is some(near) and near.gap > 0 {
-      calls.push((near.gap, "{obstacle.name}, missed {encounter(checked, obstacle, near)}"))
+      calls.push((near.gap, "{obstacle.name}, missed {encounter(checked, obstacle.shape(), near)}"))
+    } else if cuts[index] is some(cut)
+        and nearest_miss(checked.legs, left_standing(obstacle, cut)) is some((piece, near)) {
+      calls.push(
+        (near.gap, "{obstacle.name} (left standing), missed {encounter(checked, piece, near)}")
+      )
     }
   }
 
   calls.sorted_by(call => call.0).map(((gap, what)) => gap_line(gap, what))
+}
+
+// The piece that the rig comes nearest to, and where, if that's a close call.
+fn nearest_miss(legs: [Leg], pieces: [Shape]) -> (Shape, Approach)? {
+  var nearest: (Shape, Approach)? = none
+  for piece in pieces {
+    if nearest_approach(legs, piece, nearest?.1.gap else close_call) is some(near) {
+      nearest = (piece, near)
+    }
+  }
+
+  nearest
 }
 
 fn final_gaps(plan: Plan, checked: Review) -> List<Text> {
@@ -245,10 +284,10 @@ fn gap_line(gap: Gap, what: Str) -> Text {
 }
 
 // Such as "by the rear overhang, 12.5 ft into move 2".
-fn encounter(checked: Review, obstacle: Obstacle, approach: Approach) -> Text {
+fn encounter(checked: Review, shape: Shape, approach: Approach) -> Text {
   leg = checked.legs[approach.move]
   rolled = rolled_at(leg, approach.tick)
-  part = nearest_part(leg.footprint(rolled), obstacle.shape())
+  part = nearest_part(leg.footprint(rolled), shape)
   if approach.move == 0 { return "by {part.label}, at the start" }
   "by {part.label}, {rolled.to_fixed(1)} ft into move {approach.move}"
 }

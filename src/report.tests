@@ -360,7 +360,7 @@ test "a fence has one close call for both of its ends, and none if it all comes 
 
 test "a fence's close call is for its nearer end, whichever way it's drawn" {
   plan = each(straight_run(-50, -30.4, -50, 49.6), straight_run(-50, 49.6, -50, -30.4))
-  expect close_call_line(plan).starts_with("1.6 ft  Gate (left standing), missed by the home, ")
+  expect close_call_line(plan).starts_with("1.4 ft  Gate (left standing), missed by the home, ")
 }
 
 // A plan with a few things near its path, which are named "Thing 0" and so on.

@@ -10,7 +10,7 @@ import ./route { Leg, follow }
 import ./units { Tenths }
 
 // Passing nearer than 3 ft is worth a warning.
-const close_call: Gap = 30
+pub const close_call: Gap = 30
 
 // An obstacle, a leg or a move is given by its position in its own list.
 pub type Review {

@@ -59,6 +59,17 @@ pub fn stretch_of(obstacle: Obstacle, legs: [Leg]) -> Stretch? {
   if first == 0 and last == length { none } else { Stretch { first, last } }
 }
 
+// The pieces of a fence that stand once this stretch is down.
+pub fn left_standing(fence: Obstacle, down: Stretch) -> List<Shape> {
+  var pieces = List<Shape>()
+  if down.first > 0 { pieces.push(piece(fence.shape(), :before, down.first)) }
+  if down.last < length_rounded_up(fence.strip) {
+    pieces.push(piece(fence.shape(), :after, down.last))
+  }
+
+  pieces
+}
+
 // Goes from one mark toward another, and returns the last whose piece the rig never touches.
 // Neither of those two is checked: `from` is taken to be clear, and `toward` to be touched.
 fn last_clear_mark(legs: [Leg], fence: Shape, side: Side, from: Int, toward: Int) -> Int {
