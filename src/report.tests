@@ -318,12 +318,46 @@ test "a thick fence is in the way on either face, and where the rig is inside it
   expect gate_line(wide).starts_with("Gate, 20 to 40 ft")
 }
 
-test "a fence that's crossed twice has one stretch, which is due before the first crossing" {
+test "a fence that's crossed twice has two stretches, which are due before the first crossing" {
   // The rig turns left through half a circle of 100 ft, and crosses again at y = 200.
   var plan = straight_run(-50, -30, -50, 300)
   plan.moves = [forward(300), forward(314.5, 7.4), forward(400), back(1)]
   expect gate_line(plan, passes: false)
-    == "Gate, 20 to 240 ft from (-50, -30) toward (-50, 300), before move 1"
+    == "Gate, 20 to 40 and 220 to 240 ft from (-50, -30) toward (-50, 300), before move 1"
+}
+
+// The rig crosses x = -50 going east, turns left, and crosses it again near y = 120.
+fn there_and_back(south: Tenths, north: Tenths) -> Plan {
+  var plan = straight_run(-50, south, -50, north)
+  plan.park.lot = parks.strip(-210, 120, -100, 120, 40)
+  plan.moves = [forward(100), forward(188.5, 12.2), forward(200)]
+  plan
+}
+
+test "the middle of a fence is left standing between two crossings" {
+  plan = there_and_back(-30, 150)
+  expect gate_line(plan)
+    == "Gate, 19 to 40 and 131 to 158 ft from (-50, -30) toward (-50, 150), before move 1"
+  expect close_call_line(plan).starts_with("1.4 ft  Gate (left standing), missed by ")
+}
+
+test "a fence that loses both of its ends doesn't come down whole, and its middle is a close call" {
+  plan = there_and_back(-5, 125)
+  expect gate_line(plan)
+    == "Gate, 0 to 15 and 106 to 130 ft from (-50, -5) toward (-50, 125), before move 1"
+  expect close_call_line(plan).starts_with("1.9 ft  Gate (left standing), missed by ")
+}
+
+test "10 ft of a fence can stand between two stretches, but not 9" {
+  // It runs under the home and the truck, and just clear of the tongue.
+  var plan = Plan { ..straight_run(-220, 3.8, -60, 3.8), moves: [], rig: Rig { tongue: 14 } }
+  expect gate_line(plan, passes: false)
+    == "Gate, 25 to 105 and 115 to 139 ft from (-220, 3.8) toward (-60, 3.8), before the start"
+  expect close_call_line(plan) == "0.5 ft  Gate (left standing), missed by the tongue, at the start"
+
+  plan.rig.tongue = 13
+  expect gate_line(plan, passes: false).starts_with("Gate, 26 to 139 ft from ")
+  expect close_call_line(plan).starts_with("2.0 ft  Gate (left standing), missed by ")
 }
 
 test "a fence as long as the map has a stretch, whether it's crossed or driven along" {
