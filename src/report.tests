@@ -348,6 +348,14 @@ test "a fence that loses both of its ends doesn't come down whole, and its middl
   expect close_call_line(plan).starts_with("1.9 ft  Gate (left standing), missed by ")
 }
 
+test "a fence that's crossed three times has three stretches" {
+  var plan = there_and_back(-30, 300)
+  plan.moves += [forward(188.5, -12.2), forward(300)]
+  expect gate_line(plan, passes: false).starts_with("Gate, 19 to 40 and 131 to 158 and ")
+  expect printed_stretches(gate_line(plan, passes: false)).size == 3
+  check_stretches(plan, model.drive(plan.rig, plan.start, plan.moves))
+}
+
 test "10 ft of a fence can stand between two stretches, but not 9" {
   // It runs under the home and the truck, and just clear of the tongue.
   var plan = Plan { ..straight_run(-220, 3.8, -60, 3.8), moves: [], rig: Rig { tongue: 14 } }
@@ -431,45 +439,80 @@ test "what the plain model touches is printed once, and comes down in time" (
   }
 }
 
-// The two numbers in a line under "Take down", or none if it all comes down.
-fn printed_stretch(line: Str) -> (F64, F64)? {
+// The pairs of numbers in a line under "Take down". There are none if it all comes down.
+fn printed_stretches(line: Str) -> List<(F64, F64)> {
   (_, some(rest)) = line.cut_text(", ") else panic("a line begins with a name")
-  (first, last) = rest.cut_text(" ft from ").0.cut_text(" to ")
-  (try first.to_float(), try last?.to_float())
+  (pairs, some(_)) = rest.cut_text(" ft from ") else return []
+  pairs.split_text(" and ").map(pair => {
+    (first, last) = pair.cut_text(" to ")
+    (first.to_float() else panic("it's a number"), last?.to_float() else panic("it's a number"))
+  })
 }
 
-// The least gap from the plain model's rig to the part of a fence that's between these two marks.
-fn gap_to_part(snapshots: [model.Snapshot], fence: park.Strip, first: F64, last: F64) -> F64 {
+fn length_of(fence: park.Strip) -> F64 { (plain.spot(fence.to) - plain.spot(fence.from)).length() }
+
+// The part of a fence that's between these two marks.
+fn part_of(fence: park.Strip, first: F64, last: F64) -> plain.Patch {
   (from, to) = (plain.spot(fence.from), plain.spot(fence.to))
   along = (to - from).normalize_or_zero()
-  model.least_gap(snapshots, plain.box(from + along * first, from + along * last, F64(fence.width)))
+  plain.box(
+    from + along * max(first, 0.0),
+    from + along * min(last, length_of(fence)),
+    F64(fence.width),
+  )
+}
+
+// The marks between which a fence stands, once these stretches are down.
+fn standing_parts(fence: park.Strip, stretches: [(F64, F64)]) -> List<(F64, F64)> {
+  var parts = List<(F64, F64)>(), from = 0.0
+  for (first, last) in stretches {
+    parts.push((from, first))
+    from = last
+  }
+
+  parts.push((from, length_of(fence)))
+  parts.filter(((first, last)) => last - first > 1e-9)
 }
 
 fn check_stretches(plan: Plan, snapshots: [model.Snapshot]) {
   lines = lines_under("Take down", report_of(plan))
   for fence in plan.park.obstacles.filter(each => each.kind is :fence) {
     line = lines.first_where(each => each.starts_with("{fence.name}, ")) else continue
-    length = (plain.spot(fence.strip.to) - plain.spot(fence.strip.from)).length()
-    all = (length - 1e-9).ceil()
-    (first, last) = printed_stretch(line) else (0.0, all)
-    expect 0.0 <= first <= last <= all
-    expect line.contains(" toward ") == (first > 0.0 or last < all)
+    (strip, printed) = (fence.strip, printed_stretches(line))
+    all = (length_of(strip) - 1e-9).ceil()
+    expect printed != [(0.0, all)] and line.contains(" toward ") == not printed.is_empty()
+    stretches: List<(F64, F64)> = if printed.is_empty() { [(0.0, all)] } else { printed }
+    for at in 1..stretches.size { expect stretches[at].0 - stretches[at - 1].1 >= 10.0 }
 
     // What's left standing is clear, and so is a foot more. Between two of the checked points, a
     // gap may be up to 0.05 ft less.
-    if first > 0.0 {
-      expect gap_to_part(snapshots, fence.strip, 0.0, first + 1.0) > 0.04
+    for (first, last) in standing_parts(strip, stretches) {
+      expect model.least_gap(snapshots, part_of(strip, first - 1.0, last + 1.0)) > 0.04
     }
 
-    if last < all {
-      expect gap_to_part(snapshots, fence.strip, last - 1.0, length) > 0.04
+    for (first, last) in stretches {
+      expect 0.0 <= first <= last <= all
+      if length_of(strip) > 2.0 { check_needed(snapshots, strip, first, last) }
+    }
+  }
+}
+
+fn check_needed(snapshots: [model.Snapshot], fence: park.Strip, first: F64, last: F64) {
+  // With a foot less at either end, there wouldn't be a foot to spare.
+  expect model.least_gap(snapshots, part_of(fence, first, first + 2.0)) < 0.3
+  expect model.least_gap(snapshots, part_of(fence, last - 2.0, last)) < 0.3
+
+  // Nor could 10 ft stand anywhere inside it, with a foot to spare at each end. The rig that's near
+  // one such part is mostly near the next, which saves looking again.
+  var from = first, near = snapshots[0]
+  while from + 12.0 <= last {
+    part = part_of(fence, from, from + 12.0)
+    if near.gap(part) >= 0.3 {
+      near = snapshots.first_where(each => each.gap(part) < 0.3) else near
     }
 
-    // With a foot less at either end, there wouldn't be a foot to spare.
-    if length > 2.0 {
-      expect gap_to_part(snapshots, fence.strip, first, min(first + 2.0, length)) < 0.3
-      expect gap_to_part(snapshots, fence.strip, last - 2.0, min(last, length)) < 0.3
-    }
+    expect near.gap(part) < 0.3
+    from += 1.0
   }
 }
 
@@ -477,12 +520,11 @@ fn check_stretches(plan: Plan, snapshots: [model.Snapshot]) {
 fn gap_to_standing(snapshots: [model.Snapshot], obstacle: Obstacle, take_down: [Text]) -> F64 {
   line = take_down.first_where(each => each.starts_with("{obstacle.name}, "))
     else return model.least_gap(snapshots, plain.obstacle(obstacle))
-  (first, last) = printed_stretch(line) else return F64.infinity()
-  strip = obstacle.strip
-  length = (plain.spot(strip.to) - plain.spot(strip.from)).length()
+  stretches = printed_stretches(line)
   var least = F64.infinity()
-  for (from, to) in [(0.0, first), (last, length)] {
-    if to - from > 1e-9 { least = min(least, gap_to_part(snapshots, strip, from, to)) }
+  if stretches.is_empty() { return least }
+  for (first, last) in standing_parts(obstacle.strip, stretches) {
+    least = min(least, model.least_gap(snapshots, part_of(obstacle.strip, first, last)))
   }
 
   least
@@ -537,6 +579,21 @@ test "the plain model never touches what's left of a fence, and needs all that c
   plan.park.obstacles[1].strip = park.Strip { ..strip, from: strip.to, to: strip.from }
   plan.park.obstacles[2].strip.from =
     model.nearest_point(plain.spot(strip.from) * 3.0 - plain.spot(strip.to) * 2.0)
+  check_stretches(plan, snapshots)
+  check_close_calls(plan, snapshots)
+}
+
+test "the plain model agrees with the stretches of a fence that the rig weaves across" (
+  rig: Rig,
+  one: Stray,
+  other: Stray,
+) {
+  moves = [forward(50, 15), forward(100, -15), forward(100, 15)]
+  snapshots = model.drive(rig, Plan.blank().start, moves)
+  var plan = plan_among(rig, moves, snapshots, [Stray { ..one, kind: :fence, is_removable: true }])
+
+  // It runs from beside some corner of the rig on the path, to beside another at its end.
+  plan.park.obstacles[0].strip.to = other.beside(snapshots[snapshots.size - 1]).strip.from
   check_stretches(plan, snapshots)
   check_close_calls(plan, snapshots)
 }
