@@ -16,7 +16,7 @@ None.
 10. A found plan always passes, with its numbers as they're saved and printed. All through its found moves, the middle of the truck's rear axle stays within 10 ft of a lane or the lot.
 11. A search never changes the park, the rig, the start or the moves that I kept.
 12. A search that fails, or that I give up, changes nothing.
-13. The rig never touches a part of a removable fence that the report leaves standing, and a miss by under 3 ft is always listed as a close call.
+13. The rig never touches a part of a removable fence that the report leaves standing, middle parts included, and a miss by under 3 ft is always listed as a close call.
 
 ## Other rules
 - Distances are in feet and headings are compass headings, each kept to a tenth. A position is feet east and north.
@@ -37,9 +37,9 @@ None.
 - Tracing goes on past a hit or a jackknife, so that everything in the way is listed.
 - The tongue counts as a rectangle 6 ft wide, or as wide as the home if that's less.
 - A new fence is removable, and a new home or tree is fixed. A tree that's drawn with a length is a hedge.
-- Each thing that's drawn is one obstacle, with one line under "Take down" at most. A home, a tree or a hedge comes down whole. So does a fence whose stretch runs from 0 to its length rounded up, or that has no length.
-- A fence's stretch runs from the first place that's in the way to the last, with a foot to spare at each end, rounded outward to whole feet, and kept between 0 and its length rounded up. A place is the fence's whole thickness there, so one that's exactly a tenth of a foot from the rig isn't in the way.
-- A fence that's crossed in two places has one stretch, with all that's between them, and it's all due before the first move that touches any of it. Draw it in sections to keep the middle.
+- Each thing that's drawn is one obstacle, with one line under "Take down" at most. A home, a tree or a hedge comes down whole. So does a fence whose one stretch runs from 0 to its length rounded up, or that has no length.
+- Each run of a fence that's in the way is a stretch, with a foot to spare at each end, rounded outward to whole feet, and kept between 0 and its length rounded up. A place is the fence's whole thickness there, so one that's exactly a tenth of a foot from the rig isn't in the way.
+- Two stretches that overlap, or leave under 10 ft standing between them, are one. What stands at an end of a fence may be shorter. All of a fence's stretches are due before the first move that touches any of it.
 - The map, the line beside the verdict and the final gaps treat a fence as one thing, however little of it comes down.
 - A dot of the map is shaded if the rig covers its middle. Zoomed far out, the shading is never drawn narrower than a dot. A character cell that has both a line and a shaded dot shows the line on the shading's background.
 - A thing that's smaller than a dot is drawn as one dot or a few.

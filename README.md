@@ -34,7 +34,11 @@ Where the rig crosses a removable fence, "Take down" gives the stretch that's in
 
 The feet are measured along the fence, from the end that's named first. A place is in the way if the truck, the tongue or the home comes under a tenth of a foot from it, on either face. The stretch has a foot to spare at each end, and is then rounded outward to whole feet, but never below 0 or above the fence's length rounded up.
 
-If that comes to the whole fence, the line just gives its two ends, as it does for a removable home or hedge. A home, a tree or a hedge always comes down whole. A fence that's crossed in two places has one stretch that takes in both, so draw it in sections to keep the middle.
+A fence that's crossed in several places still has one line, with each stretch in order, and the first move that touches any of it. Two stretches that overlap, or leave under 10 ft standing between them, are one.
+
+    Gate, 19 to 40 and 131 to 158 ft from (-50, -30) toward (-50, 150), before move 1
+
+If all of a fence comes down, the line just gives its two ends, as it does for a removable home or hedge. A home, a tree or a hedge always comes down whole.
 
 The foot to spare is along the fence, so the rig may still pass within inches of what's left. A miss by under 3 ft is a close call, as it is for anything else, and each fence has one line at most, for its nearest miss:
 

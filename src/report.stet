@@ -9,7 +9,7 @@ import ./path { Move }
 import ./plan { Plan }
 import ./review { Review, close_call, parked_home, review }
 import ./route { Leg, Pose }
-import ./stretch { Stretch, left_standing, stretch_of }
+import ./stretch { Stretch, left_standing, stretches_of }
 import ./units { Point, Tenths, brief }
 
 // Whatever is within 30 ft of the parked home is a neighbor.
@@ -139,26 +139,23 @@ fn stop(pose: Pose) -> Text {
   "{position(pose.axle)}, heading {compass(pose.heading)}°, hitch {degrees_up(pose.hitch_degrees())}°"
 }
 
-// For each obstacle, the stretch that comes down, if it's a fence that's partly left standing.
-fn cuts_in(plan: Plan, checked: Review) -> List<Stretch?> {
+// For each obstacle, the stretches that come down, if it's a fence that's partly left standing.
+fn cuts_in(plan: Plan, checked: Review) -> List<List<Stretch>> {
   spec obstacles = plan.park.obstacles
   claim result.size == obstacles.size
   claim every index, obstacle in obstacles {
     result[index]
-      == if checked.take_down.has(index) { stretch_of(obstacle, checked.legs) } else { none }
+      == if checked.take_down.has(index) { stretches_of(obstacle, checked.legs) } else { [] }
   }
 
   List.filled_by(plan.park.obstacles.size, index => {
-    if checked.take_down.has(index) {
-      stretch_of(plan.park.obstacles[index], checked.legs)
-    } else {
-      none
-    }
+    if not checked.take_down.has(index) { return [] }
+    stretches_of(plan.park.obstacles[index], checked.legs)
   })
 }
 
 // A line for each thing to take down. It says where, since two may have the same name.
-fn take_down(plan: Plan, checked: Review, cuts: [Stretch?]) -> List<Text> {
+fn take_down(plan: Plan, checked: Review, cuts: [List<Stretch>]) -> List<Text> {
   claim result.size == checked.take_down.size
   claim every at, index in checked.take_down {
     checked.approaches[index] is some(touch)
@@ -171,21 +168,21 @@ fn take_down(plan: Plan, checked: Review, cuts: [Stretch?]) -> List<Text> {
   })
 }
 
-fn take_down_line(obstacle: Obstacle, cut: Stretch?, move: Size) -> Text {
+fn take_down_line(obstacle: Obstacle, stretches: [Stretch], move: Size) -> Text {
   claim result.starts_with("{obstacle.name}, ")
   claim result.ends_with(if move == 0 { ", before the start" } else { ", before move {move}" })
 
-  // It gives the stretch if there is one, from the end that it's measured from.
+  // It gives the stretches if there are any, from the end that they're measured from.
   spec drawn = obstacle.strip
-  claim if cut is some(part) {
+  claim if not stretches.is_empty() {
     result.starts_with(
-      "{obstacle.name}, {part.first} to {part.last} ft from {place(drawn.from)} toward {place(drawn.to)}, "
+      "{obstacle.name}, {marks(stretches)} ft from {place(drawn.from)} toward {place(drawn.to)}, "
     )
   }
 
   (from, to) = (obstacle.strip.from, obstacle.strip.to)
-  location = if cut is some(part) {
-    "{part.first} to {part.last} ft from {place(from)} toward {place(to)}"
+  location = if not stretches.is_empty() {
+    "{marks(stretches)} ft from {place(from)} toward {place(to)}"
   } else if from == to {
     "at {place(from)}"
   } else {
@@ -195,14 +192,19 @@ fn take_down_line(obstacle: Obstacle, cut: Stretch?, move: Size) -> Text {
   "{obstacle.name}, {location}, before {if move == 0 { "the start" } else { "move {move}" }}"
 }
 
+// Such as "19 to 40 and 131 to 158".
+fn marks(stretches: [Stretch]) -> Text {
+  stretches.map(part => "{part.first} to {part.last}").join(" and ")
+}
+
 // A line for each obstacle that's nearly hit, or that has a part left standing which is.
-fn close_calls(plan: Plan, checked: Review, cuts: [Stretch?]) -> List<Text> {
+fn close_calls(plan: Plan, checked: Review, cuts: [List<Stretch>]) -> List<Text> {
   var calls = List<(Gap, Text)>()
   for index, obstacle in plan.park.obstacles {
     if checked.approaches[index] is some(near) and near.gap > 0 {
       calls.push((near.gap, "{obstacle.name}, missed {encounter(checked, obstacle.shape(), near)}"))
-    } else if cuts[index] is some(cut)
-        and nearest_miss(checked.legs, left_standing(obstacle, cut)) is some((piece, near)) {
+    } else if nearest_miss(checked.legs, left_standing(obstacle, cuts[index]))
+        is some((piece, near)) {
       calls.push(
         (near.gap, "{obstacle.name} (left standing), missed {encounter(checked, piece, near)}")
       )

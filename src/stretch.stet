@@ -1,17 +1,18 @@
 // Finds how much of a removable fence has to come down.
 //
-// The piece of a fence on one side of a mark is a shape like any other, so it's checked just as the
-// whole fence is. Halving finds the longest piece at each end that the rig never touches.
+// A piece of a fence is a shape like any other, so it's checked just as the whole fence is. Halving
+// finds the longest piece at each end that the rig never touches, and a walk between those finds
+// the others that are long enough to stand.
 import ./clearance { is_gradual, keeps_away, nearest_approach }
 import ./geometry { Shape }
 import ./park { Obstacle, Strip }
 import ./route { Leg }
 
+// A part between two stretches only stands if it's 10 ft long, with a foot to spare at each end.
+const shortest_clearing = 12
+
 // In whole feet along a fence, from the end that it was drawn from.
 pub data Stretch { first: Int, last: Int }
-
-// Which side of a mark a piece of a fence is on.
-type Side = before | after
 
 // At no tick of the path is a part of the rig under a tenth of a foot from the shape. Like the
 // verdict, it rests on the premise that the gap is gradual.
@@ -25,86 +26,119 @@ spec fn is_touched(legs: [Leg], shape: Shape) -> Bool {
   any leg in legs { not keeps_away(leg, shape, 1) }
 }
 
-// The part of a touched obstacle that has to come down, or none if it all does.
-pub fn stretch_of(obstacle: Obstacle, legs: [Leg]) -> Stretch? {
+// The parts of a touched obstacle that have to come down, in order. There are none if it all does.
+pub fn stretches_of(obstacle: Obstacle, legs: [Leg]) -> List<Stretch> {
   spec shape = obstacle.shape()
   spec all = length_rounded_up(obstacle.strip)
 
-  // Only a fence has a stretch, which is a part of it and never the whole.
-  claim if result is some(part) {
+  // Only a fence has stretches. Each is a part of it and never the whole.
+  claim every part in result {
     obstacle.kind is :fence and 0 <= part.first < part.last <= all and part.last - part.first < all
   }
 
-  // The rig never touches what's left standing, or the foot that's next to it.
-  claim if result is some(part) {
-    (part.first == 0 or is_clear(legs, piece(shape, :before, part.first + 1)))
-      and (part.last == all or is_clear(legs, piece(shape, :after, part.last - 1)))
-  }
+  // The rig never touches what's left standing at either end, or the foot that's next to it.
+  spec first_down = result.first()?.first else 0
+  spec last_down = result.last()?.last else all
+  claim first_down == 0 or is_clear(legs, piece(shape, 0, first_down + 1))
+  claim last_down == all or is_clear(legs, piece(shape, all, last_down - 1))
 
   // No more comes down than that takes. With a foot less at either end, the foot to spare would be
   // touched. That goes for a fence that comes down whole, too.
-  spec first_down = result?.first else 0
-  spec last_down = result?.last else all
   claim if obstacle.kind is :fence and last_down - first_down > 2 {
-    is_touched(legs, piece(shape, :before, first_down + 2))
-      and is_touched(legs, piece(shape, :after, last_down - 2))
+    is_touched(legs, piece(shape, 0, first_down + 2))
+      and is_touched(legs, piece(shape, all, last_down - 2))
   }
 
   (fence, length) = (obstacle.shape(), length_rounded_up(obstacle.strip))
-  if obstacle.kind is not :fence or length < 2 { return none }
+  if obstacle.kind is not :fence or length < 2 { return [] }
 
   // With a foot to spare, the foot at each end can't be left standing unless more is clear.
-  first = last_clear_mark(legs, fence, :before, from: 1, toward: length) - 1
-  last = last_clear_mark(legs, fence, :after, from: length - 1, toward: first) + 1
-  if first == 0 and last == length { none } else { Stretch { first, last } }
+  first = last_clear_mark(legs, fence, base: 0, from: 1, toward: length) - 1
+  last = last_clear_mark(legs, fence, base: length, from: length - 1, toward: first) + 1
+  stretches = split_at_clearings(legs, fence, Stretch { first, last })
+  if stretches == [Stretch { first: 0, last: length }] { [] } else { stretches }
 }
 
-// The pieces of a fence that stand once this stretch is down.
-pub fn left_standing(fence: Obstacle, down: Stretch) -> List<Shape> {
-  var pieces = List<Shape>()
-  if down.first > 0 { pieces.push(piece(fence.shape(), :before, down.first)) }
-  if down.last < length_rounded_up(fence.strip) {
-    pieces.push(piece(fence.shape(), :after, down.last))
+// What's left of a stretch once every part of it that can stand is taken out.
+fn split_at_clearings(legs: [Leg], fence: Shape, whole: Stretch) -> List<Stretch> {
+  var stretches = List<Stretch>(), first = whole.first
+  while next_clearing(legs, fence, first + 1, whole.last - 1) is some(base) {
+    stretches.push(Stretch { first, last: base + 1 })
+    first =
+      last_clear_mark(legs, fence, base, from: base + shortest_clearing, toward: whole.last) - 1
   }
 
-  pieces
+  stretches.push(Stretch { first, last: whole.last })
+  stretches
 }
 
-// Goes from one mark toward another, and returns the last whose piece the rig never touches.
-// Neither of those two is checked: `from` is taken to be clear, and `toward` to be touched.
-fn last_clear_mark(legs: [Leg], fence: Shape, side: Side, from: Int, toward: Int) -> Int {
+// Where the first 12 ft that the rig never touches begin, if there are any between these marks.
+fn next_clearing(legs: [Leg], fence: Shape, from: Int, to: Int) -> Int? {
+  var mark = from
+  while mark + shortest_clearing <= to {
+    end = mark + shortest_clearing
+    if touches(legs, piece(fence, end - 1, end)) {
+      // That foot is in each of the next pieces too, which makes a long stretch quick to pass.
+      mark = end
+    } else if touches(legs, piece(fence, mark, end)) {
+      mark += 1
+    } else {
+      return mark
+    }
+  }
+
+  none
+}
+
+// Goes from one mark toward another, and returns the last at which the piece that reaches there
+// from `base` is never touched. Neither of those two is checked: `from` is taken to be clear, and
+// `toward` to be touched.
+fn last_clear_mark(legs: [Leg], fence: Shape, base: Int, from: Int, toward: Int) -> Int {
   require from != toward
 
   spec next = if from < toward { result + 1 } else { result - 1 }
   claim from <= result < toward or toward < result <= from
-  claim result == from or is_clear(legs, piece(fence, side, result))
-  claim next == toward or is_touched(legs, piece(fence, side, next))
+  claim result == from or is_clear(legs, piece(fence, base, result))
+  claim next == toward or is_touched(legs, piece(fence, base, next))
 
   var clear = from, touched = toward
   while (touched - clear).abs() > 1 {
     // The two marks close in on each other, and each has been checked once it has moved.
     invariant from <= clear < touched <= toward or toward <= touched < clear <= from
-    invariant clear == from or is_clear(legs, piece(fence, side, clear))
-    invariant touched == toward or is_touched(legs, piece(fence, side, touched))
+    invariant clear == from or is_clear(legs, piece(fence, base, clear))
+    invariant touched == toward or is_touched(legs, piece(fence, base, touched))
 
     middle = (clear + touched) / 2
-    if nearest_approach(legs, piece(fence, side, middle), 1) is none {
-      clear = middle
-    } else {
-      touched = middle
-    }
+    if touches(legs, piece(fence, base, middle)) { touched = middle } else { clear = middle }
   }
 
   clear
 }
 
-// All of the fence that's on this side of the mark, at its full thickness.
-fn piece(fence: Shape, side: Side, mark: Int) -> Shape {
-  (from, to) = match side {
-    :before => (0.0, F64(mark))
-    :after => (F64(mark), fence.half_length * 2.0)
+fn touches(legs: [Leg], shape: Shape) -> Bool {
+  claim if result { is_touched(legs, shape) } else { is_clear(legs, shape) }
+
+  nearest_approach(legs, shape, 1) is not none
+}
+
+// The pieces of a fence that stand once these stretches are down.
+pub fn left_standing(obstacle: Obstacle, down: [Stretch]) -> List<Shape> {
+  if down.is_empty() { return [] }
+  (fence, length) = (obstacle.shape(), length_rounded_up(obstacle.strip))
+  var pieces = List<Shape>(), from = 0
+  for stretch in down {
+    if from < stretch.first { pieces.push(piece(fence, from, stretch.first)) }
+    from = stretch.last
   }
 
+  if from < length { pieces.push(piece(fence, from, length)) }
+  pieces
+}
+
+// All of the fence that's between two marks, in either order, at its full thickness. The last mark
+// of a fence may be a little past its end.
+fn piece(fence: Shape, one: Int, other: Int) -> Shape {
+  (from, to) = (F64(min(one, other)), min(F64(max(one, other)), fence.half_length * 2.0))
   Shape {
     ..fence,
     center: fence.center + fence.axis * ((from + to) / 2.0 - fence.half_length),
