@@ -1,51 +1,10 @@
 #!/usr/bin/env python3
 # Checks what only the built program shows of a search: how long it takes, that a busy machine gets
-# the same moves, and that a lone Esc is read while it's at work.
-import fcntl
-import json
-import os
-import pty
-import select
-import struct
+# the same moves, and that Esc is read while it's at work.
 import subprocess
-import termios
 import time
 
-PROGRAM = os.environ["PROGRAM"]
-
-
-class Screen:
-    def __init__(self, *arguments):
-        self.terminal, theirs = pty.openpty()
-        fcntl.ioctl(theirs, termios.TIOCSWINSZ, struct.pack("HHHH", 24, 80, 0, 0))
-        self.process = subprocess.Popen([PROGRAM, *arguments], stdin=theirs, stdout=theirs, stderr=theirs)
-        os.close(theirs)
-        self.press("", "quit")
-
-    # Types the keys, and returns what's drawn up to the expected text.
-    def press(self, keys, expected, seconds=10):
-        os.write(self.terminal, keys.encode())
-        drawn, deadline = b"", time.monotonic() + seconds
-        while expected.encode() not in drawn:
-            if not select.select([self.terminal], [], [], max(deadline - time.monotonic(), 0))[0]:
-                self.process.kill()
-                raise AssertionError(f"it didn't show {expected} in {seconds} s: {drawn[-500:]}")
-            drawn += os.read(self.terminal, 65536)
-        return drawn.decode(errors="replace")
-
-    def quit(self):
-        self.press("q", "Final gaps")
-        assert self.process.wait(10) == 0
-
-
-def save(plan):
-    with open("park.json", "w") as file:
-        json.dump(plan, file)
-
-
-def load(name):
-    with open(name) as file:
-        return json.load(file)
+from screen import PROGRAM, Screen, load, save
 
 
 def start_find():
@@ -76,3 +35,17 @@ assert "No way" not in screen.press("\x1b", "slide")
 screen.press("a", "No way found. There may still be one.")
 screen.quit()
 assert load("park.json") == plan
+
+# Esc gives up, and the key after it does what it always does. An arrow begins with the same bytes.
+sample = load("sample.json")
+for key, pause, heading in [("[", 0.25, 355), ("[", 0.1, 355), ("O", 0.25, 0)]:
+    save(sample)
+    screen = Screen("park.json")
+    screen.press("\ta", "Searching")
+    screen.press("\x1b")
+    time.sleep(pause)
+    screen.press(key)
+    time.sleep(5)
+    screen.quit()
+    left = load("park.json")
+    assert left == dict(sample, start=dict(sample["start"], heading=heading)), (key, pause, left["moves"])
