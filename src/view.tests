@@ -459,6 +459,23 @@ test "while it searches other keys are ignored, and Esc gives up and changes not
   expect app.plan().moves.size == 2
 }
 
+// A slow link or a busy machine can bring two keys together, however far apart they were pressed.
+test "Esc gives up a search whatever key arrives with it, and that key does what it always does" {
+  key = "{Char(u8(each(0..128)))}"
+  var app = App(plain_park()), expected = App(plain_park())
+  expect press(edit app, "3a").contains("Searching")
+  _ = press(edit expected, "3")
+  expect press(edit app, "\x1b{key}") == press(edit expected, key)
+  expect app.plan() == expected.plan()
+}
+
+test "Esc gives up a search even if the keys behind it make a sequence that means nothing" {
+  var app = App(plain_park())
+  _ = press(edit app, "3a")
+  _ = press(edit app, "\x1b{each("[[", "[q", "OO", "[1", "]1")}")
+  expect app.search is none and app.plan() == plain_park()
+}
+
 test "an Esc that's read just after the last step of a search still gives it up" {
   set_time_limit(120s)
   var app = App(plain_park())

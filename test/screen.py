@@ -18,7 +18,7 @@ class Screen:
         fcntl.ioctl(theirs, termios.TIOCSWINSZ, struct.pack("HHHH", 24, 80, 0, 0))
         self.process = subprocess.Popen([PROGRAM, *arguments], stdin=theirs, stdout=theirs, stderr=theirs)
         os.close(theirs)
-        self.press("", "quit")
+        self.press("", "quit", seconds=30)
 
     # Types the keys, and returns what's drawn up to the expected text.
     def press(self, keys, expected="", seconds=10):

@@ -49,3 +49,22 @@ for key, pause, heading in [("[", 0.25, 355), ("[", 0.1, 355), ("O", 0.25, 0)]:
     screen.quit()
     left = load("park.json")
     assert left == dict(sample, start=dict(sample["start"], heading=heading)), (key, pause, left["moves"])
+
+# Esc is answered within half a second, however long the search's steps are. Here each way that it
+# tries is checked from the start, and first passes inches from a fence for ten miles.
+strip = {"from": {"x": -300, "y": 8.5}, "to": {"x": 5400, "y": 8.5}, "width": 0.5}
+fence = {"name": "Long fence", "kind": "fence", "strip": strip, "is_removable": False}
+lane = {"from": {"x": -300, "y": -20}, "to": {"x": 300, "y": -20}, "width": 50}
+lot = {"from": {"x": 100, "y": -50}, "to": {"x": 100, "y": -140}, "width": 30}
+save({
+    "rig": {},
+    "park": {"lot": lot, "lanes": [lane], "obstacles": [fence] * 5},
+    "start": {"at": {"x": 0, "y": 0}, "heading": 90},
+    "moves": [{"gear": gear, "distance": 5280} for gear in ["forward", "reverse"] * 5],
+})
+screen = Screen("park.json")
+for pause in [0.1, 0.4, 0.7, 1.0]:
+    screen.press("a", "Searching", seconds=30)
+    time.sleep(pause)
+    screen.press("\x1b", "steer", seconds=0.5)
+screen.quit()
