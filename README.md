@@ -96,7 +96,7 @@ Nothing is proved about how moves are looked for. Every search checks its ways a
 - At every tenth of a foot of those moves, the middle of the truck's rear axle is within 10 ft of a lane or the lot, to a millionth of a foot. That it stays there in between is only tested.
 - The home's front wall ends at most 10 ft farther from a lane than its back wall. Measuring those two distances is only tested.
 - A search begins from the plan through the selected move, and what it finds has that park, rig, start and those moves. That no key changes the plan while it runs is only tested.
-- Beginning a search, and each step of one, leaves the plan and its undo history as they were, unless it ends with such a way. Giving up is only tested.
+- Beginning a search, following it and ending it leave the plan and its undo history as they were, unless it ends with such a way. Giving up is only tested.
 - A search can't read the clock or anything else outside the plan.
 - The check before a search answers "fix the path" just when the kept part has a fault, and "already on its lot" just when that part passes. It also refuses if there's no lane, or the truck is too far from the lanes and the lot. That the search then stops, and the rest about its messages, is only tested.
 
@@ -126,4 +126,4 @@ Every edit checks the whole plan again. That takes a few milliseconds for the sa
 
 The stretches are measured only when the report is wanted, and the Report tab keeps them until the plan changes. That adds about a second for 1,000 fences along those 200 moves, or five if each is as long as the map. It's slowest where a fence runs within inches of the rig: 20 seconds for a mile of that, driven 200 times.
 
-A search takes up to about 3 seconds in a park of the sample's size, and reads Esc within half a second. It checks the whole plan for each way that it tries, so after those 200 moves among 3,000 obstacles it takes about 20 seconds, and can be as slow to answer a key.
+A search takes up to about 3 seconds in a park of the sample's size. It checks the whole plan for each way that it tries, so after those 200 moves among 3,000 obstacles it takes about 20 seconds. It runs on another thread, so in any park, once the screen says `Searching`, Esc is answered in about a twentieth of a second.

@@ -99,24 +99,35 @@ pub fn App.begin_search(edit self) {
   @search = Search(kept) catch refusal { return @notice.add(refusal.message) }
 }
 
-// Searches a little further. If that ends it with a way, the way is one change to the plan.
-pub fn App.search_on(edit self) {
-  // The plan and its history stay as they are, unless the search ends with a way that passes.
+// Takes in how the search stands, if one is still wanted.
+pub fn App.follow_search(edit self, progress: Search?) {
   claim identical(@document, old @document)
-    or (@search is none
-      and @checked().passes()
-      and old @search is some(search)
-      and any way: Way { way.extends(search.kept.value) and @plan() == way.plan })
   claim if @search is some(search) { (old @search)?.kept == search.kept }
 
-  edit search = @search else return
-  found = search.advance() catch refusal {
-    (@search, @notice) = (none, refusal.message)
+  if @search is none { return }
+  if progress?.kept == @search?.kept {
+    @search = progress
+  } else {
+    (@search, @notice) = (none, "The search broke down, so nothing has changed.")
+  }
+}
+
+// If the search has found a way, the way is one change to the plan.
+pub fn App.end_search(edit self) {
+  // The plan and its history stay as they are, unless the search ends with a way that passes.
+  claim @search is none
+  claim identical(@document, old @document)
+    or (@checked().passes()
+      and old @search is some(search)
+      and any way: Way { way.extends(search.kept.value) and @plan() == way.plan })
+
+  search = @search.take() else return
+  way = search.answer() catch refusal {
+    @notice = refusal.message
     return
   }
 
-  way = found else return
-  (@search, @notice) = (none, way.message())
+  @notice = way.message()
   @change_path(way.plan, way.plan.moves.size)
 }
 

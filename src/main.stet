@@ -6,6 +6,7 @@ import cli
 import io
 import json
 import screen_io { ScreenIo }
+import tasks
 import terminal
 import extra/term_ui as ui
 import ./app { App }
@@ -15,6 +16,7 @@ import ./plan_file { PlanFile }
 import ./report
 import ./sample
 import ./search
+import ./searcher { Searcher }
 import ./view
 
 // Plans how to tow a mobile home to its lot. FILE holds the plan, and is created if it's missing.
@@ -114,17 +116,24 @@ fn print_way(plan: Plan) -> u8 {
 
 // Takes over the terminal, runs the view until it ends, and then puts the terminal back.
 fn run_on_screen(path: Path, edit state: State) -> ui.Ending {
-  (ending, received) = terminal.full_screen(time_to_stop, screen => with ScreenIo = screen.io() {
-    options = ui.Options { uses_mouse: false, uses_alt: false }
-    ui.run(edit state, options, (edit draft, edit provider) => with ui.View = edit provider {
-      view.show(edit draft.app)
-      autosave(path, edit draft)
-    })
+  (ending, received) = terminal.full_screen(time_to_stop, screen => {
+    with ScreenIo = screen.io(), Searcher = searcher.Job() {
+      tasks.cancel_when(() => run_view(path, edit state), searcher.work)
+    }
   })
 
   // If a signal stopped the program, it exits by that signal once main has returned.
   if received is some(signal) { Signals.exit_with_signal(signal) }
   ending
+}
+
+fn run_view(path: Path, edit state: State) -> ui.Ending {
+  options = ui.Options { uses_mouse: false, uses_alt: false, redraw_on: searcher.changed }
+  ui.run(edit state, options, (edit draft, edit provider) => with ui.View = edit provider {
+    draft.app.follow_search(Searcher.follow(draft.app.search))
+    view.show(edit draft.app)
+    autosave(path, edit draft)
+  })
 }
 
 // A save that fails is tried again, and the screen says so until one works.

@@ -163,6 +163,22 @@ test "Esc, q and Ctrl-C give up a search, and leave the file as it was" with sce
   })
 }
 
+test "after a search is given up, the next one begins from the move that's selected then"
+    with scenarios {
+  set_time_limit(120s)
+  scenarios.run(main, autostart: false, () => {
+    write_file("park.json", json.encode(sample.plan()))
+    app = start("park.json")
+    app.type_text(",,a")
+    _ = tasks.sleep(50ms)
+    expect screen(app).contains("Searching")
+    press(app, "\x1b.a", "Found")
+    app.type_text("q")
+    expect app.wait_for_exit(2s) == 0
+    expect saved_plan() == search.find(first_moves(sample.plan(), 5)).plan
+  })
+}
+
 test "quitting saves the plan and prints its report" with scenarios {
   scenarios.run(main, autostart: false, () => {
     app = start("park.json --sample")

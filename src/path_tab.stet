@@ -10,11 +10,8 @@ import ./units { brief }
 
 const frame_time = 50ms
 
-// A search pauses this long between its steps, so that keys are read.
-const search_pause = 1ms
-
-// It waits this long before it changes the plan. An Esc takes 50 ms to be told from an arrow, and
-// one that was pressed during the last step still has to count.
+// A search waits this long before it changes the plan. An Esc takes 50 ms to be told from an arrow,
+// and one that was pressed just before the end still has to count.
 const last_call = 100ms
 
 pub fn help(app: App) -> Str {
@@ -35,15 +32,7 @@ pub fn handle_keys(edit app: App) {
   if app.playback?.is_paused == false and ui.every("playback", frame_time) { app.drive_on() }
 
   if controls.typed('a') { app.begin_search() }
-  if app.search?.is_over is some(is_over) {
-    is_due = if is_over {
-      ui.after("last call", last_call)
-    } else {
-      ui.every("search", search_pause)
-    }
-
-    if is_due { app.search_on() }
-  }
+  if app.search?.is_over() == true and ui.after("last call", last_call) { app.end_search() }
 
   if controls.next_or_previous() is some(by) { app.select_move(by) }
   if controls.typed('f') { app.add_move(:forward) }
@@ -51,6 +40,9 @@ pub fn handle_keys(edit app: App) {
   if app.move == 0 {
     if controls.arrow() is some((east, north)) { app.slide_start(east, north) }
     if controls.bracket() is some(clockwise) { app.turn_start(clockwise) }
+
+    // This is how Esc and [ are read if they arrive together.
+    if ui.is_pressed(:char('['), mods: :alt) { app.turn_start(-1) }
   } else {
     if controls.arrow() is some((right, longer)) { app.adjust_move(longer, right) }
     if controls.typed('0') { app.straighten_move() }

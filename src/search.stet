@@ -1,4 +1,4 @@
-// Finds moves onto the lot, a little at a time, so that the screen can go on reading keys.
+// Finds moves onto the lot.
 //
 // Each round makes some rough sketches, which are then polished one by one. All of its random
 // numbers come from fixed seeds, and it stops by counting its work and never by the clock.
@@ -28,9 +28,6 @@ pub type Search {
   best: Frozen<Way>? = none,
   effort: Int = 0,
   effort_allowed: Int = most_effort,
-  // Whether the next step gives the answer. A step of its own sets this, since the screen's clock
-  // stands still during a step, and the screen times a wait from here.
-  pub readonly is_over: Bool = false,
 }
   claim if @best is some(way) { way.value.extends(@kept.value) }
 
@@ -42,31 +39,30 @@ pub fn Search.new(kept: Plan) -> Search uses nothing {
   Search { kept: Frozen.of(kept), site: Frozen.of(Site(kept, checked)) }
 }
 
-// Does a little more. Returns the best way once the search is over, and fails if there's none.
-pub fn Search.advance(edit self) -> Way? uses nothing {
-  claim @kept == old @kept
-  claim if succeeds and result is some(way) { way.extends(@kept.value) }
+pub fn Search.is_over(self) -> Bool { @effort >= @effort_allowed }
 
-  if @is_over { return (@best else fail Refusal.no_way).value }
-  if @effort >= @effort_allowed {
-    @is_over = true
-  } else if @sketches.pop() is some(sketch) {
-    @try_sketch(sketch)
-  } else {
-    @begin_round()
+// The search once it has tried all that it will, which takes seconds.
+pub fn Search.finished(take self) -> Search uses nothing {
+  claim result.kept == old @kept
+
+  while not @is_over() {
+    if @sketches.pop() is some(sketch) { @try_sketch(sketch) } else { @begin_round() }
   }
 
-  none
+  self
 }
 
-// The whole search at once.
+// The best way that it has found. It fails if there's none.
+pub fn Search.answer(self) -> Way uses nothing {
+  claim if succeeds { result.extends(@kept.value) }
+
+  (@best else fail Refusal.no_way).value
+}
+
 pub fn find(kept: Plan) -> Way {
   claim if succeeds { result.extends(kept) }
 
-  var search = Search(kept)
-  loop {
-    if search.advance() is some(way) { return way }
-  }
+  Search(kept).finished().answer()
 }
 
 fn Search.begin_round(edit self) {

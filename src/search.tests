@@ -131,8 +131,6 @@ test "a short search keeps the rules for any rig, from any heading" (rig: Rig, h
   plan.park.lanes[0].width = 60
   var search = Search(plan) catch _ { return }
   search.effort_allowed = 100_000
-  loop {
-    answer = search.advance() catch _ { return }
-    if answer is some(way) { return expect_rules_kept(plan, way) }
-  }
+  way = search.finished().answer() catch _ { return }
+  expect_rules_kept(plan, way)
 }

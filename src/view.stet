@@ -1,6 +1,6 @@
 // The layout of the screen, and the keys that work on every tab.
 import extra/term_ui as ui
-import extra/tui { Style }
+import extra/tui { Event, Style }
 import ./app { App, Tab }
 import ./controls
 import ./map { Overlay }
@@ -20,7 +20,7 @@ pub fn show(edit app: App) {
     if app.search is none { return false }
 
     // These keys give up a search, and go on to do what they always do. The rest are ignored.
-    if event is :key(:escape, :plain) | :key(:char('q'), :plain) | :key(:char('c'), :ctrl) {
+    if is_escape(event) or event is :key(:char('q'), :plain) | :key(:char('c'), :ctrl) {
       app.search = none
     }
 
@@ -49,6 +49,11 @@ pub fn show(edit app: App) {
   verdict(app)
   help(app)
   park_tab.name_dialog(edit app)
+}
+
+// If [ or O arrives together with an Esc, the two are read as Alt and that key.
+fn is_escape(event: Event) -> Bool {
+  event is :key(:escape, :plain) | :key(:char('[' | 'O'), :alt)
 }
 
 fn shared_keys(edit app: App) {

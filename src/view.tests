@@ -385,14 +385,14 @@ test "the Report tab follows a change, an undo and a redo" {
   expect press(edit app, "U").contains("A 16 by 81 ft home")
 }
 
+// Does what the other thread does in the program.
+fn search_to_the_end(edit app: App) { app.follow_search(app.search.map(begun => begun.finished())) }
+
 // Lets a search run to its end, and returns the text on the screen.
 fn finish_search(edit app: App) -> Text {
-  var screen = press(edit app, "")
-  while app.search is not none {
-    expect screen.contains("Searching")
-    screen = watch(edit app, 10)
-  }
-
+  expect watch(edit app, 10).contains("Searching") == (app.search is not none)
+  search_to_the_end(edit app)
+  screen = watch(edit app, 10)
   expect not screen.contains("Searching")
   screen
 }
@@ -469,21 +469,21 @@ test "Esc gives up a search whatever key arrives with it, and that key does what
   expect app.plan() == expected.plan()
 }
 
-test "Esc gives up a search even if the keys behind it make a sequence that means nothing" {
-  var app = App(plain_park())
-  _ = press(edit app, "3a")
-  _ = press(edit app, "\x1b{each("[[", "[q", "OO", "[1", "]1")}")
-  expect app.search is none and app.plan() == plain_park()
-}
-
 test "an Esc that's read just after the last step of a search still gives it up" {
   set_time_limit(120s)
   var app = App(plain_park())
   _ = press(edit app, "3a")
-  while app.search?.is_over == false { _ = watch(edit app, 1) }
+  search_to_the_end(edit app)
   expect watch(edit app, 1).contains("Searching")
   _ = press(edit app, "\x1b")
   expect app.search is none and app.plan() == plain_park()
+}
+
+test "a search that panics says so, and changes nothing" {
+  var app = App(plain_park())
+  _ = press(edit app, "3a")
+  app.follow_search(none)
+  expect watch(edit app, 5).contains("The search broke down") and app.plan() == plain_park()
 }
 
 test "a stops a playback, and does nothing on another tab" {
