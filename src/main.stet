@@ -138,6 +138,9 @@ fn run_view(path: Path, edit state: State) -> ui.Ending {
 
 // A save that fails is tried again, and the screen says so until one works.
 fn autosave(path: Path, edit state: State) {
+  // The next key may ask for something slow, so by then the plan is saved or there's a warning.
+  claim state.file.saved == state.app.document.plan.value or not state.app.save_problem.is_empty()
+
   plan = state.app.document.plan
   if state.file.holds(plan.value) {
     state.app.save_problem.clear()

@@ -259,6 +259,21 @@ test "a change survives a kill a second later, whatever the screen shows by then
   })
 }
 
+// Work takes no time here, so this allows none for a timer, which slow work would hold up.
+test "a change of any kind is saved with no wait, even just after another" with scenarios {
+  keys = each("f", "x", "\x1b[A", "\t[", lengthen, "1t\r", "1\tr", "1\tnoak\r", "u")
+  scenarios.run(main, autostart: false, () => {
+    write_file("park.json", json.encode(sample.plan()))
+    app = start("park.json")
+    for change in ["g", keys] {
+      before = saved_plan()
+      app.type_text(change)
+      _ = tasks.sleep(20ms)
+      expect saved_plan() != before
+    }
+  })
+}
+
 test "a saved plan whose file has been removed is saved again on the way out" with scenarios {
   scenarios.run(main, autostart: false, () => {
     app = start("park.json --sample")
