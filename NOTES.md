@@ -10,7 +10,7 @@ None.
 4. A plan that can be driven, keeps the truck off the home, hits nothing fixed and ends on the lot does pass.
 5. All the ground that the rig sweeps is shaded, and no final gap is printed larger than it is.
 6. The verdict that I see is for the plan that I see.
-7. My drawing isn't lost, and a file that holds something else is never written over.
+7. My drawing isn't lost, and a file that holds something else is never written over. A change is saved on time, however slow whatever I ask for next.
 8. A plan never passes if the truck meets the home anywhere along the path, in either gear.
 9. The report gives all ten measurements that its verdict was worked out with, pass or fail.
 10. A found plan always passes, with its numbers as they're saved and printed. All through its found moves, the middle of the truck's rear axle stays within 10 ft of a lane or the lot.
@@ -57,7 +57,7 @@ None.
 - A move that a file gives no steering is straight, and a measurement of the rig that it leaves out takes its default.
 - Something that's being drawn, moved or widened is held until Enter puts it down. Until then the verdict is for the plan without that change, and says so on every tab. `q` drops what's held without asking, and the report is for the plan without it.
 - On the Park tab, `u` first lets go of what's held. An undo on another tab, or any redo, lets go of it too. A new change after an undo leaves nothing to redo.
-- A change is saved within about half a second, and again on the way out. Something that's held and not yet put down isn't saved, and nor is the undo history.
-- If a change can't be saved, because the file can't be written or something else has changed it, the screen says NOT SAVED. No second file is written, so if the terminal is then closed, the unsaved changes are lost.
+- A change is saved as soon as its verdict is known, before anything is drawn or the next key is taken, and again on the way out. Something that's held and not yet put down isn't saved, and nor is the undo history.
+- If a change can't be saved, because the file can't be written or something else has changed it, the screen says NOT SAVED, and the save is tried again every half second. No second file is written, so if the terminal is then closed, the unsaved changes are lost.
 - On the way out the file is read again, even if every change was saved. If it's gone, it's saved again. If it can't be saved, or something else has changed it, the plan is printed as JSON and the exit code is 2. That goes for a copy that only looked, too, since its report would be out of date.
 - Ctrl-C saves and exits with 130, with no report. `--sample` is refused for a file that exists.

@@ -36,6 +36,8 @@ pub fn Document.report(edit self) -> Frozen<Text> {
   text
 }
 
+pub fn Document.has_report(self) -> Bool { @written is not none }
+
 // Changes in a row that have the same topic are undone together, as when a key is held down.
 pub fn Document.change(edit self, plan: Plan, topic: Text? = none) {
   claim @plan.value == plan

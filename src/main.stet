@@ -33,7 +33,7 @@ Options is cli.Cli { file as "FILE" }
 
 // How long the program has to finish after a signal such as SIGTERM.
 const time_to_stop = 5s
-const save_interval = 500ms
+const retry_interval = 500ms
 
 // Nothing else can write or remove a file.
 claim never uses files except [files.read, PlanFile.save]
@@ -131,20 +131,24 @@ fn run_view(path: Path, edit state: State) -> ui.Ending {
   options = ui.Options { uses_mouse: false, uses_alt: false, redraw_on: searcher.changed }
   ui.run(edit state, options, (edit draft, edit provider) => with ui.View = edit provider {
     draft.app.follow_search(Searcher.follow(draft.app.search))
-    view.show(edit draft.app)
+    view.handle_keys(edit draft.app)
+
+    // Drawing can be slow, above all on the Report tab, so the save comes first.
     autosave(path, edit draft)
+    view.draw(edit draft.app)
   })
 }
 
-// A save that fails is tried again, and the screen says so until one works.
+// A change is saved at once. A save that fails is tried again, and the screen says so until one
+// works.
 fn autosave(path: Path, edit state: State) {
-  // The next key may ask for something slow, so by then the plan is saved or there's a warning.
+  // Whatever comes next may be slow, so by then the plan is saved or there's a warning.
   claim state.file.saved == state.app.document.plan.value or not state.app.save_problem.is_empty()
 
   plan = state.app.document.plan
   if state.file.holds(plan.value) {
     state.app.save_problem.clear()
-  } else if ui.every("save", save_interval) {
+  } else if state.app.save_problem.is_empty() or ui.every("retry", retry_interval) {
     state.file.save(path, plan.value) catch e { state.app.save_problem = "NOT SAVED: {e}" }
   }
 }

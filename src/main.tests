@@ -235,6 +235,18 @@ test "the warning that a change isn't saved goes once the change is undone" with
   })
 }
 
+test "the Report tab shows both the report and the warning that a change isn't saved"
+    with scenarios {
+  scenarios.run(main, autostart: false, () => {
+    write_file("park.json", json.encode(Plan.blank()))
+    app = start("park.json")
+    write_file("park.json", "shopping list")
+    press(app, "{lengthen}{right}4", "A 16 by 86 ft home")
+    press(app, "2{right}4", "A 16 by 91 ft home")
+    expect screen(app).contains("NOT SAVED")
+  })
+}
+
 test "a change is saved while keys keep coming" with scenarios {
   scenarios.run(main, autostart: false, () => {
     app = start("park.json")

@@ -57,6 +57,10 @@ const legend: List<(Ink, Text)> = [
 ]
 
 pub fn show_report(edit app: App) {
+  // A report can be slow to make, so a warning that a change isn't saved gets a frame before it.
+  is_warning_due = not app.save_problem.is_empty() and not app.document.has_report()
+  if is_warning_due and not ui.after("warning", 1ms) { return ui.spacer() }
+
   report = app.document.report()
   ui.scroll("report", () => paragraphs(report.value))
 }

@@ -14,7 +14,7 @@ import ./units { brief }
 const sidebar_width = 29
 const zoom_factor = 1.5
 
-pub fn show(edit app: App) {
+pub fn handle_keys(edit app: App) {
   ui.intercept_keys(event => {
     app.notice.clear()
     if app.search is none { return false }
@@ -28,20 +28,20 @@ pub fn show(edit app: App) {
   })
 
   shared_keys(edit app)
+  match app.tab {
+    :park => park_tab.handle_keys(edit app)
+    :rig => rig_tab.handle_keys(edit app)
+    :path => path_tab.handle_keys(edit app)
+    :report | :help => {}
+  }
+}
+
+pub fn draw(edit app: App) {
   tab_bar(app)
   match app.tab {
-    :park => {
-      park_tab.handle_keys(edit app)
-      beside_map(edit app, shown => park_tab.show(shown))
-    }
-    :rig => {
-      rig_tab.handle_keys(edit app)
-      beside_map(edit app, shown => rig_tab.show(shown))
-    }
-    :path => {
-      path_tab.handle_keys(edit app)
-      beside_map(edit app, shown => path_tab.show(shown))
-    }
+    :park => beside_map(edit app, shown => park_tab.show(shown))
+    :rig => beside_map(edit app, shown => rig_tab.show(shown))
+    :path => beside_map(edit app, shown => path_tab.show(shown))
     :report => pages.show_report(edit app)
     :help => pages.show_guide()
   }

@@ -15,6 +15,11 @@ const left = "\x1b[D"
 
 const not_counted = "Not counting what's held"
 
+fn show(edit app: App) {
+  handle_keys(edit app)
+  draw(edit app)
+}
+
 // Types the keys, and returns the text on the screen.
 fn press(edit app: App, keys: Str, columns: Size = 80) -> Text {
   var session = ui.Session.new((columns, 24))

@@ -25,3 +25,19 @@ os.close(screen.terminal)
 screen.process.terminate()
 screen.process.wait(30)
 assert (on_time, len(load("park.json")["moves"])) == (41, 41), on_time
+
+# On the Report tab, one key both changes the plan and asks for its report.
+save(dict(plan, park=dict(plan["park"], obstacles=[dict(fence, is_removable=False)])))
+screen = Screen("park.json")
+screen.press("1\tru4", "THE PLAN FAILS")
+screen.press("U")
+time.sleep(1.5)
+screen.process.kill()
+assert load("park.json")["park"]["obstacles"][0]["is_removable"]
+
+# If the change can't be saved, the warning doesn't wait for the report either.
+save(plan)
+screen = Screen("park.json")
+save("shopping list")
+screen.press("f4", "NOT SAVED", seconds=1.5)
+screen.process.kill()
