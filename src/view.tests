@@ -379,7 +379,7 @@ test "the Report tab gives the stretch of each fence, and wraps a line that does
     .contains("\n  Corner fence, 0 to 30 ft from (16, -18) toward (16, -70), before move 2")
   expect press(edit app, down.repeat(20), columns: 90)
     .contains("\n  No. 13's front fence, 0 to 27 ft from (140, 17) toward (190, 17), before move 5")
-  expect press(edit app, down.repeat(20)).contains("toward (190, 17), before move\n5\n")
+  expect press(edit app, down.repeat(20)).contains("toward (190, 17), before\n      move 5\n")
 }
 
 test "the Report tab follows a change, an undo and a redo" {
