@@ -1,4 +1,5 @@
 // A Session runs the view with no terminal.
+import extra/tui
 import ./park { Obstacle, Strip }
 import ./parks { fence, first_moves, plain_park, shorter_home }
 import ./path { Move }
@@ -380,6 +381,68 @@ test "the Report tab gives the stretch of each fence, and wraps a line that does
   expect press(edit app, down.repeat(20), columns: 90)
     .contains("\n  No. 13's front fence, 0 to 27 ft from (140, 17) toward (190, 17), before move 5")
   expect press(edit app, down.repeat(20)).contains("toward (190, 17), before\n      move 5\n")
+}
+
+fn indent_of(row: Str) -> Int { row.size - row.trim_start().size }
+
+fn is_number(word: Str) -> Bool { word.trim_chars(ascii_set("(),.")).to_float() is not none }
+
+// Holds the Report tab's rows to the printed report. The screen is `rows` high, and shows its top.
+fn check_report_rows(plan: Plan, columns: Size, rows: Size) {
+  var app = App { ..App(plan), tab: :report }, session = ui.Session.new((columns, rows))
+  screen = session.render((edit provider) => with ui.View = edit provider { show(edit app) }).text()
+  shown = screen.lines()[1..rows - 3].map(row => Text(row.trim_suffix("┃").trim_end()))
+  var at = 0
+  for line in report.text(plan, review(plan)).lines() {
+    first = shown.get(at) else return
+    expect indent_of(first) == indent_of(line)
+    expect first == line or tui.display_width(line) >= columns
+    var so_far = first.replace(" ", "")
+    at += 1
+
+    // Each row goes on from the last, until nothing of the line is left.
+    while so_far != line.replace(" ", "") {
+      row = shown.get(at) else return
+      so_far.add(row.replace(" ", ""))
+      expect line.replace(" ", "").starts_with(so_far) and indent_of(row) > indent_of(first)
+      (ending, beginning) = (shown[at - 1].words().last() else "", row.words().first() else "")
+      expect not (ending.lower_ascii() == "move" and is_number(beginning))
+      expect not (is_number(ending) and beginning.trim_chars(ascii_set("),.")) == "ft")
+
+      // A word is only cut if it's too long for a row.
+      expect line.words().has(ending) or line.words().any(word => tui.display_width(word) > 25)
+      at += 1
+    }
+  }
+}
+
+test "the Report tab indents the rest of a line, and keeps each number with its word" {
+  var failing = sample.plan()
+  (failing.rig.hitch_limit, failing.rig.steering_lock, failing.park.lot.width) = (59, 24, 15)
+  failing.park.obstacles[10].is_removable = false
+
+  // The scroll bar takes a column of the shorter screen.
+  check_report_rows(each(sample.plan(), failing), each(40..=105), rows: each(40, 120))
+}
+
+test "the Report tab breaks its lines well at 80 columns, whatever a fence is named" (
+  words: List<u8>,
+) {
+  choices: List<Text> = [
+    "a",
+    "fence",
+    "Move 3",
+    "6 ft",
+    " ",
+    "生垣",
+    "🌳",
+    "é".repeat(90),
+    "垣".repeat(50),
+  ]
+  name = words.first_items(30).map(word => choices[Int(word) % choices.size]).join(" ")
+  var plan = sample.plan()
+  plan.park.obstacles[11].name = "Gate {name}."
+  check_report_rows(plan, 80, rows: 200)
 }
 
 test "the Report tab follows a change, an undo and a redo" {
