@@ -33,6 +33,7 @@ None.
 - The truck meets the home when they touch, with the truck at its full width and the tongue left out. The rig's meeting angle is the least bend of the hitch at which they do, and some rigs have none. It's printed rounded down to a tenth, but the verdict goes by the gap itself.
 - A meeting is one problem, for the first move in which it happens. It comes after that move's hitch line and before its hits, and only that move is marked for it.
 - The line beside the verdict is cut to fit, so at 80 columns a meeting's angle is only on the Path and Report tabs.
+- On the Report tab, a line that doesn't fit goes on in rows that are indented 4 columns further. It breaks at a space, but never between a number and the `move` before it or the `ft` after it. Only a word that's too long for a row is cut. A printed report has one line for each item.
 - The Path tab gives the meeting angle in the hitch limit's place if it's less, and turns that line red once the hitch is past either. The bend is rounded up, so a plan that just passes can read a tenth over the meeting angle, though not in red.
 - Tracing goes on past a hit or a jackknife, so that everything in the way is listed.
 - The tongue counts as a rectangle 6 ft wide, or as wide as the home if that's less.

@@ -19,7 +19,7 @@ It needs a terminal of 80 by 24 or more, with a font that has Braille dots. A la
 | `1` Park | The arrows move a cursor. `l`, `h`, `t`, `f` or `o` begins a lane, a home, a tree, a fence or the lot there. Go to its other end, set its width with `[` and `]`, and press Enter. On something that's drawn, `m` moves it, `e` moves an end, `n` names it, `x` deletes it, and `r` marks it as fixed or removable. |
 | `2` Rig | The arrows choose and adjust the measurements of the home and the truck. |
 | `3` Path | `f` and `r` add a forward or a reverse move. Up and Down set its length, and Left and Right turn the wheels. Tab selects another move, or the start, which the arrows slide and `[` and `]` turn. Space plays it all back, and `a` finds the moves after the selected one. |
-| `4` Report | The report so far. |
+| `4` Report | The report so far. A line that doesn't fit goes on in indented rows. |
 | `5` Help | Every key, and what the map's colors mean. |
 
 `s` changes the step between 5, 1 and 0.1 feet or degrees. `+`, `-` and `z` zoom, Shift and an arrow scroll, and `u` and `U` undo and redo.

@@ -3,6 +3,7 @@ import extra/term_ui as ui
 import extra/tui { Run, Style }
 import ./app { App }
 import ./raster { Ink }
+import ./wrap
 
 pub const help = "↑↓ scroll"
 
@@ -80,7 +81,10 @@ pub fn show_guide() {
 
 // Lines that aren't indented are headings.
 fn paragraphs(text: Str) {
-  for line in text.lines() {
-    ui.text(line, style: Style { bold: not line.starts_with(" ") })
-  }
+  ui.with_size(
+    height: :fit,
+    (columns, _) => for line in text.lines() {
+      ui.text(wrap.rows(line, columns).join("\n"), style: Style { bold: not line.starts_with(" ") })
+    },
+  )
 }
