@@ -84,9 +84,11 @@ The check skips points that are too far from an obstacle to matter. So the proof
 - Its first line is the verdict, and with `--report` so is the exit code.
 - Pass or fail, "Take down" has a line for every removable obstacle that's touched, with its name and the first move that touches it. †
 - No obstacle has two lines there, and none has one that's fixed or isn't touched.
-- Where a fence's line gives a stretch, the rig touches nothing that's left standing, nor the foot to spare beside it. †
-- If over 2 ft of a fence come down, a foot less at either end would leave no foot to spare. That says nothing of the middle, which comes down even where the rig never touches it.
-- Only a fence is given a stretch, and a stretch is never all of it. In all three of these rules, finding where each foot of the fence lies on the ground is only tested.
+- Where a fence's line gives stretches, the rig touches nothing that's left standing, at an end or in the middle, nor the foot to spare beside it. † The stretches are in order, with at least 10 ft between them.
+- If over 2 ft of a fence come down, a foot less at either end of a stretch would leave no foot to spare, except perhaps in a last stretch of just 2 ft. And no 10 ft inside a stretch could stand, with a foot to spare at each end.
+- Only a fence is given a stretch, and a stretch is never all of it.
+- If the rig misses any part of a fence that's left standing by under 3 ft, there's a close call with the fence's name and the least such gap. † That it has no second line, the order of the close calls, and the gaps of the other close calls are only tested.
+- In those four rules, finding where each foot of the fence lies on the ground is only tested, and so is writing the stretches' numbers into the line.
 - Each final gap is printed beside its own neighbor's name, and is no larger than the measured gap, to a billionth of a foot. Nothing within 30 ft is left out. That the nearest home is listed beyond that is only tested.
 
 **Found moves**
@@ -104,7 +106,8 @@ Nothing is proved about how moves are looked for. Every search checks its ways a
 - Undo and redo lose no version of the plan, though a new change drops what could have been redone. A change can be undone, and a run of the same adjustment counts as one. That the keys do those things is only tested.
 - `--report` and `--find` never write a file.
 - Nothing but a save writes a file, and a save only replaces what the program remembers reading as a plan or writing itself. That it remembers correctly from one save to the next is only tested.
-- If the save on the way out fails, the program ends with an error. That a save writes the plan on the screen, when the earlier saves happen, and what a crash leaves are only tested.
+- The step that saves as you go always ends with the plan saved, or with a warning to show. That it runs after every key, before anything slow, is only tested.
+- If the save on the way out fails, the program ends with an error. That a save writes the plan on the screen, and what a crash leaves, are only tested.
 
 ## What's checked at run time
 
@@ -124,6 +127,8 @@ That a search finds a way where there is one, which way it prefers, how long it 
 
 Every edit checks the whole plan again. That takes a few milliseconds for the sample, a tenth of a second for 400 obstacles crowded along 20 moves, and about two seconds for 3,000 along 200.
 
-The stretches are measured only when the report is wanted, and the Report tab keeps them until the plan changes. That adds about a second for 1,000 fences along those 200 moves, or five if each is as long as the map. It's slowest where a fence runs within inches of the rig: 20 seconds for a mile of that, driven 200 times.
+Each edit is also written to the disk before the next key is taken, so a slow disk slows a key that's held down.
+
+The stretches, and the close calls of what's left standing, are measured only when the report is wanted, and the Report tab keeps them until the plan changes. That adds about two seconds for 1,000 fences across those 200 moves, or four if each is as long as the map. A fence that the rig drives along adds about 20 ms for each mile that comes down. It's slowest where a fence runs within inches of the rig: 30 seconds for a mile of that, driven 200 times. No key is answered meanwhile.
 
 A search takes up to about 3 seconds in a park of the sample's size. It checks the whole plan for each way that it tries, so after those 200 moves among 3,000 obstacles it takes about 20 seconds. It runs on another thread, so in any park, once the screen says `Searching`, Esc is answered in about a twentieth of a second.

@@ -1,6 +1,7 @@
 // Puts a reviewed plan into words.
 import ./clearance {
-  Approach, Gap, in_feet, is_rounded_down, nearest_approach, nearest_part, rolled_at, round_down,
+  Approach, Gap, gap_at, in_feet, is_gradual, is_rounded_down, keeps_away, last_tick,
+  nearest_approach, nearest_part, rolled_at, round_down,
 }
 import ./geometry { Shape, Vector, to_compass }
 import ./meeting { meeting_angle }
@@ -199,25 +200,66 @@ fn marks(stretches: [Stretch]) -> Text {
 
 // A line for each obstacle that's nearly hit, or that has a part left standing which is.
 fn close_calls(plan: Plan, checked: Review, cuts: [List<Stretch>]) -> List<Text> {
-  var calls = List<(Gap, Text)>()
-  for index, obstacle in plan.park.obstacles {
-    if checked.approaches[index] is some(near) and near.gap > 0 {
-      calls.push((near.gap, "{obstacle.name}, missed {encounter(checked, obstacle.shape(), near)}"))
-    } else if nearest_miss(checked.legs, left_standing(obstacle, cuts[index]))
-        is some((piece, near)) {
-      calls.push(
-        (near.gap, "{obstacle.name} (left standing), missed {encounter(checked, piece, near)}")
-      )
+  // None is left out.
+  claim every index, obstacle in plan.park.obstacles {
+    if close_call_with(obstacle, checked, index, cuts[index]) is some((gap, what)) {
+      result.has(gap_line(gap, what))
     }
   }
 
-  calls.sorted_by(call => call.0).map(((gap, what)) => gap_line(gap, what))
+  calls = List.filled_by(
+    plan.park.obstacles.size,
+    index => close_call_with(plan.park.obstacles[index], checked, index, cuts[index]),
+  )
+  calls.filter_map(call => call).sorted_by(call => call.0).map(((gap, what)) => gap_line(gap, what))
+}
+
+// The gap and the words of an obstacle's one close call, if it has one.
+fn close_call_with(
+  obstacle: Obstacle,
+  checked: Review,
+  index: Size,
+  cut: [Stretch],
+) -> (Gap, Text)? {
+  claim if nearest_miss(checked.legs, left_standing(obstacle, cut)) is some((_, near)) {
+    result is some((gap, what))
+      and gap == near.gap
+      and what.starts_with("{obstacle.name} (left standing), ")
+  }
+
+  if nearest_miss(checked.legs, left_standing(obstacle, cut)) is some((piece, near)) {
+    return (near.gap, "{obstacle.name} (left standing), missed {encounter(checked, piece, near)}")
+  }
+
+  near = try checked.approaches[index]
+  if near.gap == 0 { return none }
+  (near.gap, "{obstacle.name}, missed {encounter(checked, obstacle.shape(), near)}")
+}
+
+// At no tick of the path is the rig nearer to the shape than this, given that the gap is gradual.
+spec fn is_missed_by(legs: [Leg], shape: Shape, gap: Int) -> Bool {
+  every leg in legs {
+    if is_gradual(leg, shape) { keeps_away(leg, shape, gap) }
+  }
 }
 
 // The piece that the rig comes nearest to, and where, if that's a close call.
 fn nearest_miss(legs: [Leg], pieces: [Shape]) -> (Shape, Approach)? {
+  // The miss is real and under 3 ft. No piece is missed by less, or by under 3 ft if there's none.
+  claim if result is some((piece, near)) {
+    (any each in pieces { identical(each, piece) })
+      and near.move < legs.size
+      and near.tick <= last_tick(legs[near.move])
+      and near.gap == gap_at(legs[near.move], piece, near.tick)
+      and near.gap < 30
+  }
+
+  claim every piece in pieces { is_missed_by(legs, piece, result?.1.gap else 30) }
+
   var nearest: (Shape, Approach)? = none
-  for piece in pieces {
+  for done, piece in pieces {
+    invariant every at in 0..done { is_missed_by(legs, pieces[at], nearest?.1.gap else 30) }
+
     if nearest_approach(legs, piece, nearest?.1.gap else close_call) is some(near) {
       nearest = (piece, near)
     }

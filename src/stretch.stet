@@ -26,6 +26,29 @@ spec fn is_touched(legs: [Leg], shape: Shape) -> Bool {
   any leg in legs { not keeps_away(leg, shape, 1) }
 }
 
+// At least 10 ft stand between these marks. The rig never touches them, or the foot on each side.
+// One more foot couldn't stand, unless just 2 ft come down between there and the `last` mark.
+spec fn stands_between(legs: [Leg], fence: Shape, from: Int, to: Int, last: Int) -> Bool {
+  to - from >= 10
+    and is_clear(legs, piece(fence, from - 1, to + 1))
+    and (to + 2 == last or is_touched(legs, piece(fence, from - 1, to + 2)))
+}
+
+// The rig touches the 12 ft of a fence that begin at this mark, or one foot of them. So 10 ft can't
+// stand there with a foot to spare at each end.
+spec fn is_in_the_way(legs: [Leg], fence: Shape, mark: Int) -> Bool {
+  is_touched(legs, piece(fence, mark, mark + 12))
+    or any foot in mark..mark + 12 { is_touched(legs, piece(fence, foot, foot + 1)) }
+}
+
+// That goes for each 12 ft that begin inside a stretch's spare feet, and end before the `last`
+// mark.
+spec fn is_needed(legs: [Leg], fence: Shape, part: Stretch, last: Int) -> Bool {
+  every mark in part.first + 1..part.last - 1 {
+    if mark + 12 < last { is_in_the_way(legs, fence, mark) }
+  }
+}
+
 // The parts of a touched obstacle that have to come down, in order. There are none if it all does.
 pub fn stretches_of(obstacle: Obstacle, legs: [Leg]) -> List<Stretch> {
   spec shape = obstacle.shape()
@@ -49,6 +72,16 @@ pub fn stretches_of(obstacle: Obstacle, legs: [Leg]) -> List<Stretch> {
       and is_touched(legs, piece(shape, all, last_down - 2))
   }
 
+  // The middle parts are as clear as the ends, and none that could stand comes down.
+  claim every at in 1..result.size {
+    stands_between(legs, shape, result[at - 1].last, result[at].first, last_down)
+  }
+
+  claim every part in result { is_needed(legs, shape, part, last_down) }
+  claim if obstacle.kind is :fence and result.is_empty() {
+    is_needed(legs, shape, Stretch { first: 0, last: all }, all)
+  }
+
   (fence, length) = (obstacle.shape(), length_rounded_up(obstacle.strip))
   if obstacle.kind is not :fence or length < 2 { return [] }
 
@@ -61,8 +94,34 @@ pub fn stretches_of(obstacle: Obstacle, legs: [Leg]) -> List<Stretch> {
 
 // What's left of a stretch once every part of it that can stand is taken out.
 fn split_at_clearings(legs: [Leg], fence: Shape, whole: Stretch) -> List<Stretch> {
+  require whole.first < whole.last
+
+  claim result.first()?.first == whole.first and result.last()?.last == whole.last
+  claim every part in result { whole.first <= part.first < part.last <= whole.last }
+  claim result.size == 1
+    or every part in result { part.last - part.first < whole.last - whole.first }
+  claim every at in 1..result.size {
+    stands_between(legs, fence, result[at - 1].last, result[at].first, whole.last)
+  }
+
+  claim every part in result { is_needed(legs, fence, part, whole.last) }
+
   var stretches = List<Stretch>(), first = whole.first
   while next_clearing(legs, fence, first + 1, whole.last - 1) is some(base) {
+    // The claims hold of the stretches so far, and the next one begins at `first`.
+    invariant whole.first <= first < whole.last
+    invariant (stretches.first()?.first else first) == whole.first
+    invariant every part in stretches { whole.first <= part.first < part.last < first }
+    invariant every at in 1..stretches.size {
+      stands_between(legs, fence, stretches[at - 1].last, stretches[at].first, whole.last)
+    }
+
+    invariant if stretches.last() is some(part) {
+      stands_between(legs, fence, part.last, first, whole.last)
+    }
+
+    invariant every part in stretches { is_needed(legs, fence, part, whole.last) }
+
     stretches.push(Stretch { first, last: base + 1 })
     first =
       last_clear_mark(legs, fence, base, from: base + shortest_clearing, toward: whole.last) - 1
@@ -74,6 +133,12 @@ fn split_at_clearings(legs: [Leg], fence: Shape, whole: Stretch) -> List<Stretch
 
 // Where the first 12 ft that the rig never touches begin, if there are any between these marks.
 fn next_clearing(legs: [Leg], fence: Shape, from: Int, to: Int) -> Int? {
+  claim if result is some(found) {
+    from <= found and found + 12 <= to and is_clear(legs, piece(fence, found, found + 12))
+  }
+
+  claim every passed in from..(result else to - 11) { is_in_the_way(legs, fence, passed) }
+
   var mark = from
   while mark + shortest_clearing <= to {
     end = mark + shortest_clearing
@@ -121,12 +186,31 @@ fn touches(legs: [Leg], shape: Shape) -> Bool {
   nearest_approach(legs, shape, 1) is not none
 }
 
+// The piece between these marks is one of those, if it has any length.
+spec fn has_piece(pieces: [Shape], fence: Shape, from: Int, to: Int) -> Bool {
+  from >= to or any each in pieces { identical(each, piece(fence, from, to)) }
+}
+
 // The pieces of a fence that stand once these stretches are down.
 pub fn left_standing(obstacle: Obstacle, down: [Stretch]) -> List<Shape> {
+  // None is left out, at an end or in the middle.
+  spec shape = obstacle.shape()
+  spec all = length_rounded_up(obstacle.strip)
+  claim every at, stretch in down {
+    has_piece(result, shape, if at == 0 { 0 } else { down[at - 1].last }, stretch.first)
+  }
+
+  claim if down.last() is some(stretch) { has_piece(result, shape, stretch.last, all) }
+
   if down.is_empty() { return [] }
   (fence, length) = (obstacle.shape(), length_rounded_up(obstacle.strip))
   var pieces = List<Shape>(), from = 0
-  for stretch in down {
+  for done, stretch in down {
+    invariant from == if done == 0 { 0 } else { down[done - 1].last }
+    invariant every at in 0..done {
+      has_piece(pieces, fence, if at == 0 { 0 } else { down[at - 1].last }, down[at].first)
+    }
+
     if from < stretch.first { pieces.push(piece(fence, from, stretch.first)) }
     from = stretch.last
   }
