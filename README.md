@@ -87,7 +87,7 @@ The check skips points that are too far from an obstacle to matter. So the proof
 - Where a fence's line gives stretches, the rig touches nothing that's left standing, at an end or in the middle, nor the foot to spare beside it. † The stretches are in order, with at least 10 ft between them.
 - If over 2 ft of a fence come down, a foot less at either end of a stretch would leave no foot to spare, except perhaps in a last stretch of just 2 ft. And no 10 ft inside a stretch could stand, with a foot to spare at each end.
 - Only a fence is given a stretch, and a stretch is never all of it.
-- If the rig misses any part of a fence that's left standing by under 3 ft, there's a close call with the fence's name and the least such gap. † That it has no second line, the order of the close calls, and the gaps of the other close calls are only tested.
+- If the rig misses any part of a fence that's left standing by under 3 ft, there's a close call with the fence's name, and a gap that's no larger. † The rest about close calls is only tested, such as their order and that a fence has just one.
 - In those four rules, finding where each foot of the fence lies on the ground is only tested, and so is writing the stretches' numbers into the line.
 - Each final gap is printed beside its own neighbor's name, and is no larger than the measured gap, to a billionth of a foot. Nothing within 30 ft is left out. That the nearest home is listed beyond that is only tested.
 

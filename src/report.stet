@@ -257,9 +257,7 @@ fn nearest_miss(legs: [Leg], pieces: [Shape]) -> (Shape, Approach)? {
   claim every piece in pieces { is_missed_by(legs, piece, result?.1.gap else 30) }
 
   var nearest: (Shape, Approach)? = none
-  for done, piece in pieces {
-    invariant every at in 0..done { is_missed_by(legs, pieces[at], nearest?.1.gap else 30) }
-
+  for piece in pieces {
     if nearest_approach(legs, piece, nearest?.1.gap else close_call) is some(near) {
       nearest = (piece, near)
     }

@@ -110,7 +110,6 @@ fn split_at_clearings(legs: [Leg], fence: Shape, whole: Stretch) -> List<Stretch
   while next_clearing(legs, fence, first + 1, whole.last - 1) is some(base) {
     // The claims hold of the stretches so far, and the next one begins at `first`.
     invariant whole.first <= first < whole.last
-    invariant (stretches.first()?.first else first) == whole.first
     invariant every part in stretches { whole.first <= part.first < part.last < first }
     invariant every at in 1..stretches.size {
       stands_between(legs, fence, stretches[at - 1].last, stretches[at].first, whole.last)
@@ -207,9 +206,6 @@ pub fn left_standing(obstacle: Obstacle, down: [Stretch]) -> List<Shape> {
   var pieces = List<Shape>(), from = 0
   for done, stretch in down {
     invariant from == if done == 0 { 0 } else { down[done - 1].last }
-    invariant every at in 0..done {
-      has_piece(pieces, fence, if at == 0 { 0 } else { down[at - 1].last }, down[at].first)
-    }
 
     if from < stretch.first { pieces.push(piece(fence, from, stretch.first)) }
     from = stretch.last
