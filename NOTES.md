@@ -53,7 +53,7 @@ None.
 - The same plan and selection always give the same moves, however busy the machine is. The moves after the selected one play no part. In a park of the sample's size, the answer comes within 10 seconds.
 - A search that can't add moves gives the first reason that applies: the kept part has a problem other than ending off the lot, it passes by itself, there's no lane or it ends with the truck over 10 ft from every lane and the lot, or no way was found.
 - A search can be given up for as long as the screen says `Searching`. A terminal takes a twentieth of a second to tell Esc from an arrow, so an Esc in that last instant comes too late, and `u` is needed.
-- The key after an Esc does what it always does, however soon it comes. But if Esc, then `[`, `O` or `]`, and a third key all reach the program within a twentieth of a second of each other, they can be a terminal's code for some other key, as an arrow's is. The search then goes on.
+- After an Esc gives up a search, the next key does what it always does, however soon it comes. But if Esc, then `[`, `O` or `]`, and a third key all reach the program within a twentieth of a second of each other, they can be a terminal's code for some other key, as an arrow's is. The search then goes on.
 - `a` stops a playback, and searches the plan without anything that's held. If it finds the very moves that were there, nothing changes, so there's nothing new to undo.
 - A move that a file gives no steering is straight, and a measurement of the rig that it leaves out takes its default.
 - Something that's being drawn, moved or widened is held until Enter puts it down. Until then the verdict is for the plan without that change, and says so on every tab. `q` drops what's held without asking, and the report is for the plan without it.

@@ -235,6 +235,19 @@ test "the warning that a change isn't saved goes once the change is undone" with
   })
 }
 
+test "a save that fails is tried again with no key pressed, and the warning then goes"
+    with scenarios {
+  scenarios.run(main, autostart: false, () => {
+    write_file("park.json", json.encode(Plan.blank()))
+    app = start("park.json")
+    write_file("park.json", "shopping list")
+    press(app, lengthen, "NOT SAVED")
+    write_file("park.json", json.encode(Plan.blank()))
+    press(app, "", "q quit")
+    expect saved_plan().rig.home_length == 81
+  })
+}
+
 test "the Report tab shows both the report and the warning that a change isn't saved"
     with scenarios {
   scenarios.run(main, autostart: false, () => {
