@@ -1,4 +1,4 @@
-// Parks and moves that the tests of the search share.
+// Parks, obstacles and moves for any test to build its plans from.
 import ./arc { Arc }
 import ./park { Obstacle, Park, Strip }
 import ./path { Move, Start }
@@ -12,6 +12,16 @@ pub fn strip(x1: Tenths, y1: Tenths, x2: Tenths, y2: Tenths, width: Tenths) -> S
   Strip { from: Point { x: x1, y: y1 }, to: Point { x: x2, y: y2 }, width }
 }
 
+// The rig starts at the origin facing north, in the middle of an empty lot that's 1,000 ft square.
+pub fn open_park(rig: Rig, moves: List<Move>) -> Plan {
+  Plan {
+    rig,
+    park: Park { lot: strip(0, -500, 0, 500, 1000), lanes: [], obstacles: [] },
+    start: Start { at: Point { x: 0, y: 0 }, heading: 0 },
+    moves,
+  }
+}
+
 // One lane from west to east, and a lot at right angles to it on its north side.
 pub fn plain_park(obstacles: List<Obstacle> = []) -> Plan {
   Plan {
@@ -20,6 +30,13 @@ pub fn plain_park(obstacles: List<Obstacle> = []) -> Plan {
     start: Start { at: Point { x: -100, y: 0 }, heading: 90 },
     moves: [],
   }
+}
+
+// The plain park with its lot straight ahead, so that the home is on it after 300 ft.
+pub fn lot_in_the_lane(obstacles: List<Obstacle> = []) -> Plan {
+  var plan = plain_park(obstacles)
+  plan.park.lot = strip(110, 0, 200, 0, 30)
+  plan
 }
 
 // A fence along the north side of the plain park's lane.

@@ -1,4 +1,4 @@
-import ./parks { arcs_of, back, fence, forward, plain_park, plain_way, post, strip }
+import ./parks { arcs_of, back, fence, forward, lot_in_the_lane, plain_park, plain_way, post }
 import ./path { Move }
 import ./review { review }
 
@@ -22,9 +22,8 @@ test "a way is moved off a fence, and a foot from a post" {
 
 // Two things stand across the lane from each other, and the lot is straight ahead.
 fn gateway(north_is_removable: Bool) -> Plan {
-  var plan = plain_park([post(0, -9), post(0, 9)])
+  var plan = lot_in_the_lane([post(0, -9), post(0, 9)])
   plan.park.obstacles[1].is_removable = north_is_removable
-  plan.park.lot = strip(110, 0, 200, 0, 30)
   plan
 }
 

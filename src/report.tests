@@ -1,5 +1,5 @@
 import ./model { Stray }
-import ./parks { back, forward }
+import ./parks { back, forward, open_park }
 import ./plain
 import ./rig { Rig, Setting }
 import ./sample
@@ -62,24 +62,10 @@ test "every problem is given, in the order of the moves" {
   ]
 }
 
-// The rig starts at the origin facing north, in an empty park, and ends by pulling 100 ft straight.
-fn plan_in_the_open(rig: Rig, moves: List<Move>) -> Plan {
-  lot = park.Strip { from: Point { x: 0, y: -500 }, to: Point { x: 0, y: 500 }, width: 1000 }
-  Plan {
-    rig,
-    park: park.Park { lot, lanes: [], obstacles: [] },
-    start: path.Start { at: Point { x: 0, y: 0 }, heading: 0 },
-    moves: moves + [Move { gear: :forward, distance: 100 }],
-  }
-}
-
+// The problems of these moves in the open park, when a straight pull of 100 ft follows them.
 fn problems_in_the_open(rig: Rig, moves: List<Move>) -> List<Text> {
-  plan = plan_in_the_open(rig, moves)
+  plan = open_park(rig, moves + [forward(100)])
   problems(plan, review(plan))
-}
-
-fn turn(distance: path.Distance, steering: path.Steering) -> Move {
-  Move { gear: :forward, distance, steering }
 }
 
 const short_tongue = Rig { tongue: 3 }
@@ -89,38 +75,37 @@ const meets_in_move_1 =
 
 test "a plan fails if the truck's rear corner meets the home's front wall" {
   steering: path.Steering = each(30.0, -30.0)
-  expect report_of(plan_in_the_open(short_tongue, [turn(30, steering)]))
+  expect report_of(open_park(short_tongue, [forward(30, steering), forward(100)]))
     .starts_with("THE PLAN FAILS")
-  expect problems_in_the_open(short_tongue, [turn(30, steering)]) == [meets_in_move_1]
-  expect problems_in_the_open(Rig {}, [turn(30, steering)]).is_empty()
+  expect problems_in_the_open(short_tongue, [forward(30, steering)]) == [meets_in_move_1]
+  expect problems_in_the_open(Rig {}, [forward(30, steering)]).is_empty()
 }
 
 test "the truck meets the home when the gap is under a tenth of a foot" {
   // The gaps are 0.118 ft and 0.073 ft.
-  expect problems_in_the_open(short_tongue, [turn(20.5, 30)]).is_empty()
-  expect problems_in_the_open(short_tongue, [turn(21, 30)]) == [meets_in_move_1]
+  expect problems_in_the_open(short_tongue, [forward(20.5, 30)]).is_empty()
+  expect problems_in_the_open(short_tongue, [forward(21, 30)]) == [meets_in_move_1]
 }
 
 test "the truck can meet the home in reverse" {
-  (ahead, back) = (turn(10, 0), Move { gear: :reverse, distance: 18, steering: -30 })
-  expect problems_in_the_open(short_tongue, [ahead, back])
+  expect problems_in_the_open(short_tongue, [forward(10), back(18, -30)])
     == ["In move 2, the truck meets the home, as it does once the hitch is bent 46.4°"]
-  expect problems_in_the_open(short_tongue, [ahead, Move { ..back, distance: 15 }]).is_empty()
+  expect problems_in_the_open(short_tongue, [forward(10), back(15, -30)]).is_empty()
 }
 
 test "the truck's side can meet the home's front corner" {
   rig = Rig { tongue: 5, hitch_limit: 120 }
-  expect problems_in_the_open(rig, [turn(35, 40)])
+  expect problems_in_the_open(rig, [forward(35, 40)])
     == ["In move 1, the truck meets the home, as it does once the hitch is bent 96.2°"]
-  expect problems_in_the_open(rig, [turn(30, 40)]).is_empty()
+  expect problems_in_the_open(rig, [forward(30, 40)]).is_empty()
 }
 
 test "a meeting is given once, after its move's hitch line and before its hits" {
   first = "In move 1, the hitch is bent 79.1°, past its limit of 70°"
   second = "In move 2, the hitch is bent 79.1°, past its limit of 70°"
-  expect problems_in_the_open(short_tongue, [turn(40, 30)]) == [first, meets_in_move_1, second]
+  expect problems_in_the_open(short_tongue, [forward(40, 30)]) == [first, meets_in_move_1, second]
 
-  var plan = plan_in_the_open(short_tongue, [turn(40, 30)])
+  var plan = open_park(short_tongue, [forward(40, 30), forward(100)])
   trunk = Point { x: 0, y: 20 }
   _ = plan.park.add_obstacle(:tree, park.Strip { from: trunk, to: trunk, width: 2 })
   lines = problems(plan, review(plan))
@@ -142,7 +127,7 @@ test "a plan fails where the plain model's truck first meets its home, and nowhe
 ) {
   rig = Rig { ..any_rig, hitch_limit: 120, steering_lock: 55 }
   moves = model.comparable_moves(rig, any_moves.first_items(3))
-  plan = Plan { ..plan_in_the_open(rig, []), moves }
+  plan = open_park(rig, moves)
   snapshots = model.drive(rig, plan.start, moves)
   angle = model.meeting_angle(rig) else {
     expect meeting_lines(plan).is_empty()
@@ -178,7 +163,7 @@ test "for any rig, the verdict turns at the step where the plain model's truck m
     else return
   for step in max(first - 1, 1)..=first {
     move = Move { ..out, distance: Tenths.units(step) }
-    plan = plan_in_the_open(rig, [move, Move { ..move, gear: gear.opposite }])
+    plan = open_park(rig, [move, Move { ..move, gear: gear.opposite }, forward(100)])
     reached = snapshots[step]
     if reached.truck_to_home() < 0.099 or reached.hitch_degrees > brushed {
       expect not review(plan).passes() and meeting_lines(plan) == [meeting_line(1, angle)]
@@ -193,7 +178,7 @@ test "a truck that swings all the way round has met the home, unless it's too sh
   // The truck's front corners are 10 ft from the hitch, and the home's wall is the tongue's length.
   tongue: Tenths = each(10.0, 10.1)
   rig = Rig { tongue, tail: 0, wheelbase: 8, nose: 0, truck_width: 12 }
-  plan = Plan { ..plan_in_the_open(rig, []), moves: [turn(60, 40)] }
+  plan = open_park(rig, [forward(60, 40)])
   expect model.drive(rig, plan.start, plan.moves).last()?.truck_to_home() is some(gap) and gap > 1.0
   expect meeting_lines(plan) == if tongue == 10 { [meeting_line(1, 135)] } else { [] }
 }
@@ -652,7 +637,7 @@ table words_before(setting: Setting) -> Str {
 }
 
 test "every measurement of the rig can be read back from the report, pass or fail" (rig: Rig) {
-  for plan in [plan_in_the_open(rig, []), Plan { ..Plan.blank(), rig }] {
+  for plan in [open_park(rig, [forward(100)]), Plan { ..Plan.blank(), rig }] {
     top = Text(report_of(plan).cut_text("\n\n").0)
     for setting in Setting.all {
       number = top.cut_text(words_before(setting)).1?.cut(' ').0.cut_text("°").0.to_float()

@@ -1,13 +1,10 @@
 import ./model
 import ./park { Kind, Park, Strip }
+import ./parks { strip }
 import ./path { Heading, Move, Start }
 import ./plain
 import ./rig { Rig }
-import ./units { Coordinate, Point, Tenths }
-
-fn strip(x1: Coordinate, y1: Coordinate, x2: Coordinate, y2: Coordinate, width: Tenths) -> Strip {
-  Strip { from: Point { x: x1, y: y1 }, to: Point { x: x2, y: y2 }, width }
-}
+import ./units { Coordinate, Tenths }
 
 const everywhere = strip(-10_000, 0, 10_000, 0, 1000)
 

@@ -1,6 +1,6 @@
 import ./model
 import ./park { Strip }
-import ./parks { fence, first_moves, forward, plain_park, shorter_home, strip }
+import ./parks { fence, first_moves, forward, lot_in_the_lane, plain_park, shorter_home, strip }
 import ./path { Heading }
 import ./plain { Patch, Spot }
 import ./rig { Rig }
@@ -119,8 +119,7 @@ test "a way is found from exactly 10 ft off the lane" {
 
 test "a home that's just past its place is backed into it" {
   set_time_limit(120s)
-  var plan = Plan { ..plain_park(), moves: [forward(307.2)] }
-  plan.park.lot = strip(110, 0, 200, 0, 30)
+  plan = Plan { ..lot_in_the_lane(), moves: [forward(307.2)] }
   expect found(plan).added == 1
 }
 

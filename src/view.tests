@@ -1,13 +1,14 @@
 // A Session runs the view with no terminal.
 import extra/tui
-import ./park { Obstacle, Strip }
-import ./parks { fence, first_moves, plain_park, shorter_home }
+import ./park { Obstacle }
+import ./parks { fence, first_moves, forward, open_park, plain_park, shorter_home, strip }
 import ./path { Move }
 import ./plan { Plan }
 import ./review { review }
+import ./rig { Rig }
 import ./sample
 import ./search
-import ./units { Point, Tenths }
+import ./units { Tenths }
 
 const up = "\x1b[A"
 const down = "\x1b[B"
@@ -16,16 +17,18 @@ const left = "\x1b[D"
 
 const not_counted = "Not counting what's held"
 
-fn show(edit app: App) {
-  handle_keys(edit app)
-  draw(edit app)
+fn render(edit session: ui.Session, edit app: App) -> tui.Frame {
+  session.render((edit provider) => with ui.View = edit provider {
+    handle_keys(edit app)
+    draw(edit app)
+  })
 }
 
 // Types the keys, and returns the text on the screen.
 fn press(edit app: App, keys: Str, columns: Size = 80) -> Text {
   var session = ui.Session.new((columns, 24))
   session.send_keys(keys, uses_alt: false)
-  session.render((edit provider) => with ui.View = edit provider { show(edit app) }).text()
+  render(edit session, edit app).text()
 }
 
 test "the arrows choose a measurement and adjust it by the step" {
@@ -81,20 +84,9 @@ test "the list and the map follow a long path" {
   expect (app.camera.center.x - 800.0).abs() < app.camera.span.x / 2.0
 }
 
-fn strip(x1: Tenths, y1: Tenths, x2: Tenths, y2: Tenths, width: Tenths) -> Strip {
-  Strip { from: Point { x: x1, y: y1 }, to: Point { x: x2, y: y2 }, width }
-}
-
 // A turn at 30° left and then a straight pull, in an empty park, with the turn selected.
 fn turning(tongue: Tenths, distance: Tenths) -> App {
-  var plan = Plan.blank()
-  plan.rig.tongue = tongue
-  plan.park.lot = strip(0, -500, 0, 500, 1000)
-  plan.start.heading = 0
-  plan.moves = [
-    Move { gear: :forward, distance, steering: 30 },
-    Move { gear: :forward, distance: 100 },
-  ]
+  plan = open_park(Rig { tongue }, [forward(distance, 30), forward(100)])
   App { ..App(plan), move: 1 }
 }
 
@@ -108,7 +100,7 @@ test "the screen says that the truck meets the home, and marks the first move in
 // The Path tab's line about the hitch, and whether it's red.
 fn hitch_line(take app: App) -> (Text, Bool) {
   var session = ui.Session.new((80, 24))
-  frame = session.render((edit provider) => with ui.View = edit provider { show(edit app) })
+  frame = render(edit session, edit app)
   runs = frame.runs().flat_map(row => row.filter(run => run.text.contains("Hitch ")))
   [run] = runs else panic("there's one line about the hitch")
   (Text(run.text.trim()), run.style.color is :red)
@@ -331,7 +323,7 @@ test "a screen of any size can be drawn" (columns: u8, rows: u8) {
   var app = App(sample.plan()), session = ui.Session.new((Int(columns), Int(rows)))
   for tab in Tab.all {
     app.tab = tab
-    frame = session.render((edit provider) => with ui.View = edit provider { show(edit app) })
+    frame = render(edit session, edit app)
     if columns >= 40 and rows >= 12 { expect frame.text().contains("PASSES") }
   }
 }
@@ -340,8 +332,7 @@ test "a screen of any size can be drawn" (columns: u8, rows: u8) {
 fn watch(edit app: App, frames: Int) -> Text {
   var session = ui.Session.new((80, 24)), screen = ""
   for _ in 0..=frames {
-    screen =
-      session.render((edit provider) => with ui.View = edit provider { show(edit app) }).text()
+    screen = render(edit session, edit app).text()
     session.advance(50ms)
   }
 
@@ -390,7 +381,7 @@ fn is_number(word: Str) -> Bool { word.trim_chars(ascii_set("(),.")).to_float() 
 // Holds the Report tab's rows to the printed report. The screen is `rows` high, and shows its top.
 fn check_report_rows(plan: Plan, columns: Size, rows: Size) {
   var app = App { ..App(plan), tab: :report }, session = ui.Session.new((columns, rows))
-  screen = session.render((edit provider) => with ui.View = edit provider { show(edit app) }).text()
+  screen = render(edit session, edit app).text()
   shown = screen.lines()[1..rows - 3].map(row => Text(row.trim_suffix("┃").trim_end()))
   var at = 0
   for line in report.text(plan, review(plan)).lines() {

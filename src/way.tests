@@ -1,7 +1,8 @@
 import ./model
 import ./park { Strip }
 import ./parks {
-  back, fence, first_moves, forward, plain_park, plain_way, post, shorter_home, strip,
+  back, fence, first_moves, forward, lot_in_the_lane, plain_park, plain_way, post, shorter_home,
+  strip,
 }
 import ./plain { Patch }
 import ./rig { Rig }
@@ -70,13 +71,6 @@ test "a way in which the truck meets the home is refused" {
   expect judge(plan, plain_way()) is not none
   plan.rig.tongue = 3
   expect judge(plan, plain_way()) is none
-}
-
-// The home's axis is along the lane, and it ends on the lot after 300 ft.
-fn lot_in_the_lane() -> Plan {
-  var plan = plain_park()
-  plan.park.lot = strip(110, 0, 200, 0, 30)
-  plan
 }
 
 test "a way adds 12 moves at most, however many are kept" {

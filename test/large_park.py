@@ -1,9 +1,9 @@
 #!/usr/bin/env python3
 # Checks the built program's report on a park far larger than a real one: 3,000 obstacles along a
 # path of 200 moves, one of which is as long as a move can be.
-import json
-import os
 import subprocess
+
+from screen import PROGRAM, save
 
 
 def obstacle(name, kind, start, end, width, is_removable):
@@ -12,9 +12,8 @@ def obstacle(name, kind, start, end, width, is_removable):
 
 
 def report(plan, option="--report"):
-    with open("park.json", "w") as file:
-        json.dump(plan, file)
-    command = [os.environ["PROGRAM"], "park.json", option]
+    save(plan)
+    command = [PROGRAM, "park.json", option]
     return subprocess.run(command, capture_output=True, text=True, timeout=60)
 
 
