@@ -55,6 +55,17 @@ test "--report prints the report, and its exit code is the verdict" with scenari
   })
 }
 
+test "--sample doesn't go with --report, and then makes no file" with scenarios {
+  scenarios.run(main, autostart: false, () => {
+    expect run_command("new.json --sample --report") == CommandResult {
+      exit_code: 2,
+      stderr: "movein: --sample and --report don't go together (see --help)\n",
+    }
+
+    expect read_file("new.json") is none
+  })
+}
+
 // A plan's file, for a left turn and then a straight pull in an empty park.
 fn turn_in_the_open(measurements: Str) -> Text {
   """
@@ -187,6 +198,18 @@ test "quitting saves the plan and prints its report" with scenarios {
     expect saved_plan() == Plan { ..sample.plan(), rig: rig.Rig { home_length: 81 } }
     printed = app.terminal_output().replace("\r\n", "\n")
     expect printed.ends_with("{report.text(saved_plan(), review(saved_plan()))}\n")
+  })
+}
+
+test "q drops what's held, so it's in neither the file nor the report" with scenarios {
+  scenarios.run(main, autostart: false, () => {
+    write_file("park.json", json.encode(sample.plan()))
+    app = start("park.json")
+    press(app, "1{"\t".repeat(8)}]", "15 ft wide")
+    app.type_text("q")
+    expect app.wait_for_exit(2s) == 0 and saved_plan() == sample.plan()
+    printed = app.terminal_output()
+    expect printed.contains("THE PLAN PASSES") and printed.contains("1.6 ft  Old oak, missed by")
   })
 }
 

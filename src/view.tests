@@ -14,6 +14,7 @@ const up = "\x1b[A"
 const down = "\x1b[B"
 const right = "\x1b[C"
 const left = "\x1b[D"
+const shift_right = "\x1b[1;2C"
 
 const not_counted = "Not counting what's held"
 
@@ -42,6 +43,14 @@ test "a measurement that's out of range is refused, with a notice until the next
   expect press(edit app, "2{down}{left.repeat(3)}").contains("out of range")
   expect app.plan().rig.home_width == 6
   expect not press(edit app, "s").contains("out of range")
+}
+
+test "Up goes round to the steering lock, which stops at 55°, and one u takes all of that back" {
+  var app = App(sample.plan())
+  expect press(edit app, "2{up}{right.repeat(3)}").contains("55°") and app.setting is :steering_lock
+  expect press(edit app, right).contains("That's out of range. Press s to change the step.")
+  expect app.plan().rig.steering_lock == 55
+  expect press(edit app, "u").contains("40°") and app.plan() == sample.plan()
 }
 
 test "a path is laid out of forward and reverse arcs" {
@@ -76,6 +85,26 @@ test "the verdict follows each key, and marks the move that's at fault" {
   screen = press(edit app, up.repeat(5))
   expect screen.contains("FAILS  The home ends with a corner")
   expect press(edit app, right.repeat(4)).contains("!6 Rev 60 ft, 16° right")
+}
+
+test "the verdict gives the first problem and counts the rest, and each one's move is marked" {
+  var app = App(Plan { ..sample.plan(), rig: Rig { hitch_limit: 59, steering_lock: 24 } })
+  screen = press(edit app, "")
+  line = screen.lines().first_where(each => each.contains("FAILS")) else panic("it fails")
+  expect line.starts_with(" FAILS  In move 2, the hitch is bent 59.1°, past its limit of 59° ")
+  expect line.ends_with(" +2 more")
+  expect screen.contains("!2 Fwd") and screen.contains("!3 Fwd") and screen.contains("!4 Rev")
+  expect screen.count("!") == 3
+}
+
+test "the map zooms and scrolls, z brings it back, and none of that is a change to undo" {
+  (keys, feet) = each(("+++", 20), ("===", 20), ("--", 200), (shift_right, 50))
+  var app = App(sample.plan())
+  first = press(edit app, "")
+  moved = press(edit app, keys)
+  expect first.contains("┤ 50 ft") and moved.contains("┤ {feet} ft") and moved != first
+  expect press(edit app, "z") == first
+  expect press(edit app, "u").contains("There's nothing to undo.")
 }
 
 test "the list and the map follow a long path" {
@@ -158,6 +187,18 @@ test "the cursor selects what it's over, and Tab goes through everything" {
   expect press(edit app, right.repeat(3)).contains("Corner fence\n")
   _ = press(edit app, "\t\t\t")
   expect app.selected == :lot and app.cursor == app.plan().park.lot.from
+}
+
+test "the Park tab says whether the selected thing is missed, comes down or is clear" {
+  var app = App(sample.plan())
+  oak = press(edit app, "1{"\t".repeat(8)}")
+  expect oak.contains("Old oak\n") and oak.contains("Fixed, missed by 1.6 ft")
+
+  // The verdict names this fence too, but not at the end of a row.
+  corner = press(edit app, "\t\t\t")
+  expect corner.contains("Corner fence\n") and corner.contains("Removable, and comes down")
+  back = press(edit app, "\t\t")
+  expect back.contains("Back fence\n") and back.contains("Removable, and clear")
 }
 
 test "a thing is moved whole or by either end, and only once it's put down" {
@@ -476,6 +517,19 @@ test "a on Start finds the same moves as --find, whatever moves it replaces" {
   _ = press(edit app, "\ta")
   _ = finish_search(edit app)
   expect app.plan() == search.find(first_moves(sample.plan(), 0)).plan
+}
+
+test "a search that finds the very moves that were there leaves nothing new to undo" {
+  set_time_limit(120s)
+  var app = App(sample.plan())
+  _ = press(edit app, "\ta")
+  expect finish_search(edit app).contains("Found 4 moves.")
+  found = copy app.plan()
+  _ = press(edit app, "\ta")
+  expect finish_search(edit app).contains("Found 4 moves.") and app.plan() == found
+  _ = press(edit app, "u")
+  expect app.plan() == sample.plan()
+  expect press(edit app, "u").contains("There's nothing to undo.")
 }
 
 test "a search that can't says why in full, and leaves the plan, the selection and undo alone" {
