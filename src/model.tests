@@ -5,6 +5,7 @@ import vectors { vec2 }
 import ./park { Kind, Obstacle, Strip }
 import ./path { Move, Start }
 import ./plain { Patch, Spot, box }
+import ./plan { Plan }
 import ./rig { Rig }
 import ./units { Point, Tenths }
 
@@ -131,6 +132,16 @@ pub fn Stray.beside(self, rig: Snapshot) -> Obstacle {
   width = Tenths.units(1 + Int(@width) / 4)
   strip = Strip { from: nearest_point(from), to: nearest_point(to), width }
   Obstacle { name: "Stray", kind: @kind, strip, is_removable: @is_removable }
+}
+
+// A plan with a few things near its path, which are named "Thing 0" and so on.
+pub fn plan_among(rig: Rig, moves: List<Move>, snapshots: [Snapshot], strays: [Stray]) -> Plan {
+  var plan = Plan { ..Plan.blank(), rig, moves }
+  for index, stray in strays.first_items(5) {
+    plan.park.obstacles.push(Obstacle { ..stray.along(snapshots), name: "Thing {index}" })
+  }
+
+  plan
 }
 
 pub fn nearest_point(spot: Spot) -> Point {
