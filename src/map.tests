@@ -110,7 +110,7 @@ fn uses(frame: Frame, ink: Ink) -> Bool {
 }
 
 // A straight run east, which ends on the lot.
-fn straight_run(feet: Tenths) -> Plan {
+fn run_east(feet: Tenths) -> Plan {
   var plan = Plan { ..Plan.blank(), moves: [Move { gear: :forward, distance: feet }] }
   plan.park.lot = Strip {
     from: Point { x: feet - 90, y: 0 },
@@ -122,7 +122,7 @@ fn straight_run(feet: Tenths) -> Plan {
 }
 
 test "a mile of path is shaded when all of it is in view" {
-  expect picture(straight_run(5280), smallest_map)
+  expect picture(run_east(5280), smallest_map)
     .runs()
     .any(row => row.any(run => is_shaded(run.style)))
 }
@@ -176,7 +176,7 @@ test "the map has names and a scale, and shows a hit in its own color" {
 }
 
 test "a hydrant that's hit is on the map" {
-  var plan = straight_run(300)
+  var plan = run_east(300)
   at = Point { x: 100, y: 0 }
   _ = plan.park.add_obstacle(:tree, Strip { from: at, to: at, width: 1 })
   expect uses(picture(plan, smallest_map), :hit)

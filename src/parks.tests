@@ -22,6 +22,26 @@ pub fn open_park(rig: Rig, moves: List<Move>) -> Plan {
   }
 }
 
+// The rig pulls 200 ft east onto its lot, with a removable fence named Gate between these points.
+pub fn straight_run(x1: Tenths, y1: Tenths, x2: Tenths, y2: Tenths) -> Plan {
+  line = strip(x1, y1, x2, y2, 0.5)
+  gate = Obstacle { name: "Gate", kind: :fence, strip: line, is_removable: true }
+  Plan {
+    rig: Rig {},
+    park: Park { lot: strip(10, 0, 100, 0, 30), lanes: [], obstacles: [gate] },
+    start: Start { at: Point { x: -100, y: 0 }, heading: 90 },
+    moves: [forward(200)],
+  }
+}
+
+// The rig crosses x = -50 going east, turns left, and crosses it again near y = 120.
+pub fn there_and_back(south: Tenths, north: Tenths) -> Plan {
+  var plan = straight_run(-50, south, -50, north)
+  plan.park.lot = strip(-210, 120, -100, 120, 40)
+  plan.moves = [forward(100), forward(188.5, 12.2), forward(200)]
+  plan
+}
+
 // One lane from west to east, and a lot at right angles to it on its north side.
 pub fn plain_park(obstacles: List<Obstacle> = []) -> Plan {
   Plan {

@@ -20,3 +20,22 @@ pub fn printed_stretches(line: Str) -> List<(F64, F64)> {
     (first.to_float() else panic("it's a number"), last?.to_float() else panic("it's a number"))
   })
 }
+
+// The one line under "Take down".
+pub fn gate_line(plan: Plan, passes: Bool = true) -> Text {
+  printed = report_of(plan)
+  expect printed.starts_with(if passes { "THE PLAN PASSES" } else { "THE PLAN FAILS" })
+  [line] = lines_under("Take down", printed) else panic("there isn't just one line")
+  line
+}
+
+pub fn close_call_lines(plan: Plan) -> List<Text> {
+  lines_under("Close calls on the way", report_of(plan))
+}
+
+// The one line under "Close calls on the way".
+pub fn close_call_line(plan: Plan) -> Text {
+  lines = close_call_lines(plan)
+  expect lines.size == 1
+  lines[0]
+}
