@@ -13,7 +13,6 @@ import ./rig { Setting }
 import ./route { Pose }
 import ./search { Search }
 import ./units { Point, Tenths }
-import ./way { Way }
 
 pub table Tab | key: Char | title: Str {
   park        | '1'       | "Park"
@@ -45,7 +44,7 @@ pub data App {
   // The selected move, counted from 1. The start is 0.
   move: Size,
   playback: Playback? = none,
-  // While there's a search, no key can change the plan.
+  // While there's a search, no key can change the plan. searching.stet begins and ends it.
   search: Search? = none,
   // Why the last key did nothing, or what a search found.
   notice: Text = "",

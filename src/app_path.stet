@@ -85,52 +85,6 @@ pub fn App.turn_start(edit self, clockwise: Int) {
   )
 }
 
-// Begins to look for moves to take the place of those after the selected one.
-pub fn App.begin_search(edit self) {
-  require @search is none
-
-  claim identical(@document, old @document)
-  claim if @search is some(search) {
-    search.kept.value == Plan { ..@plan(), moves: copy @plan().moves[..@move] }
-  }
-
-  @playback = none
-  kept = Plan { ..@plan(), moves: copy @plan().moves[..@move] }
-  @search = Search(kept) catch refusal { return @notice.add(refusal.message) }
-}
-
-// Takes in how the search stands, if one is still wanted.
-pub fn App.follow_search(edit self, progress: Search?) {
-  claim identical(@document, old @document)
-  claim if @search is some(search) { (old @search)?.kept == search.kept }
-
-  if @search is none { return }
-  if progress?.kept == @search?.kept {
-    @search = progress
-  } else {
-    (@search, @notice) = (none, "The search broke down, so nothing has changed.")
-  }
-}
-
-// If the search has found a way, the way is one change to the plan.
-pub fn App.end_search(edit self) {
-  // The plan and its history stay as they are, unless the search ends with a way that passes.
-  claim @search is none
-  claim identical(@document, old @document)
-    or (@checked().passes()
-      and old @search is some(search)
-      and any way: Way { way.extends(search.kept.value) and @plan() == way.plan })
-
-  search = @search.take() else return
-  way = search.answer() catch refusal {
-    @notice = refusal.message
-    return
-  }
-
-  @notice = way.message()
-  @change_path(way.plan, way.plan.moves.size)
-}
-
 fn App.selected_move(self) -> Move { @plan().moves[@move - 1] }
 
 fn App.replace_move(edit self, move: Move, topic: Text? = none) {
@@ -139,7 +93,7 @@ fn App.replace_move(edit self, move: Move, topic: Text? = none) {
   @change_path(plan, @move, topic)
 }
 
-fn App.change_path(edit self, plan: Plan, selected: Size, topic: Text? = none) {
+pub fn App.change_path(edit self, plan: Plan, selected: Size, topic: Text? = none) {
   @document.change(plan, topic)
   (@move, @playback) = (selected, none)
   @follow_focus()

@@ -130,7 +130,6 @@ fn run_on_screen(path: Path, edit state: State) -> ui.Ending {
 fn run_view(path: Path, edit state: State) -> ui.Ending {
   options = ui.Options { uses_mouse: false, uses_alt: false, redraw_on: searcher.changed }
   ui.run(edit state, options, (edit draft, edit provider) => with ui.View = edit provider {
-    draft.app.follow_search(Searcher.follow(draft.app.search))
     view.handle_keys(edit draft.app)
 
     // Drawing can be slow, above all on the Report tab, so the save comes first.

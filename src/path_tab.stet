@@ -6,13 +6,10 @@ import ./controls
 import ./meeting { meeting_angle, meets_by }
 import ./report
 import ./rig { Rig }
+import ./searching
 import ./units { brief }
 
 const frame_time = 50ms
-
-// A search waits this long before it changes the plan. An Esc takes 50 ms to be told from an arrow,
-// and one that was pressed just before the end still has to count.
-const last_call = 100ms
 
 pub fn help(app: App) -> Str {
   if app.playback is some(playback) {
@@ -31,8 +28,7 @@ pub fn handle_keys(edit app: App) {
   if ui.is_pressed(:escape) { app.playback = none }
   if app.playback?.is_paused == false and ui.every("playback", frame_time) { app.drive_on() }
 
-  if controls.typed('a') { app.begin_search() }
-  if app.search?.is_over() == true and ui.after("last call", last_call) { app.end_search() }
+  searching.handle_keys(edit app)
 
   if controls.next_or_previous() is some(by) { app.select_move(by) }
   if controls.typed('f') { app.add_move(:forward) }
@@ -40,9 +36,6 @@ pub fn handle_keys(edit app: App) {
   if app.move == 0 {
     if controls.arrow() is some((east, north)) { app.slide_start(east, north) }
     if controls.bracket() is some(clockwise) { app.turn_start(clockwise) }
-
-    // This is how Esc and [ are read if they arrive together.
-    if ui.is_pressed(:char('['), mods: :alt) { app.turn_start(-1) }
   } else {
     if controls.arrow() is some((right, longer)) { app.adjust_move(longer, right) }
     if controls.typed('0') { app.straighten_move() }

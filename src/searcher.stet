@@ -8,34 +8,41 @@ import ./search { Search }
 // This is woken when a search is begun, given up or finished.
 pub const changed = tasks.Notify.new()
 
-pub shared port Searcher = Job { follow, unfinished, hand_in }
+pub shared port Searcher = Job { keep_to, unfinished, hand_in }
 
-pub type Job {
-  // What the screen is searching from.
-  kept: Frozen<Plan>? = none,
-  // That search, as it was begun or as it ended. There's none if it panicked.
-  search: Search? = none,
+// How the other thread stands. A search is as it was begun, unless it has finished.
+pub type Progress = idle | running(Search) | finished(Search) | panicked(Search)
+
+// Two searches from the same kept plan are the same search.
+pub fn Progress.kept(self) -> Frozen<Plan>? {
+  match self {
+    :idle => none
+    :running(search) | :finished(search) | :panicked(search) => search.kept
+  }
 }
+
+pub type Job { progress: Progress = :idle }
 
 pub fn Job.new() -> Job { Job {} }
 
-// Takes up the search that's on the screen, in place of any other, and returns how it stands.
-fn Job.follow(edit self, shown: Search?) -> Search? {
-  if shown?.kept != @kept {
-    (@kept, @search) = (shown?.kept, shown)
+// Takes up the search that's wanted, in place of any other, and returns how it stands.
+fn Job.keep_to(edit self, wanted: Search?) -> Progress {
+  if wanted?.kept != @progress.kept() {
+    @progress = if wanted is some(search) { :running(search) } else { :idle }
     changed.wake_all()
   }
 
-  @search
+  @progress
 }
 
 fn Job.unfinished(self) -> Search? {
-  if @search?.is_over() == false { @search } else { none }
+  if @progress is :running(search) { search } else { none }
 }
 
-fn Job.hand_in(edit self, kept: Frozen<Plan>, ended: Search?) {
-  if @kept != kept { return }
-  @search = ended
+// The ending of a search that's no longer wanted is dropped.
+fn Job.hand_in(edit self, ending: Progress) {
+  if ending.kept() != @progress.kept() { return }
+  @progress = ending
   changed.wake_all()
 }
 
@@ -43,17 +50,19 @@ fn Job.hand_in(edit self, kept: Frozen<Plan>, ended: Search?) {
 pub fn work() {
   while tasks.may_wait() and changed.wait_until(() => Searcher.unfinished() is not none) {
     search = Searcher.unfinished() else continue
-    ended = tasks.cancel_on_wake(changed, () => finish(search)) catch tasks.StopReport(_) {
-      // A panic in a search mustn't end the program, which may have changes to save.
-      Searcher.hand_in(search.kept, none)
-      continue
-    }
-
-    if ended is not none { Searcher.hand_in(search.kept, ended) }
+    ending = tasks.cancel_on_wake(changed, () => run(search)) else continue
+    Searcher.hand_in(ending)
   }
 }
 
 // Returns none if it's canceled.
-fn finish(search: Search) -> Search? {
-  tasks.isolated(() => cores.compute(() => search.finished()))
+fn run(search: Search) -> Progress? {
+  finished = tasks.isolated(
+    () => cores.compute(() => search.finished())
+  ) catch tasks.StopReport(_) {
+    // A panic in a search mustn't end the program, which may have changes to save.
+    return :panicked(search)
+  }
+
+  :finished(try finished)
 }

@@ -1,6 +1,6 @@
 // The layout of the screen, and the keys that work on every tab.
 import extra/term_ui as ui
-import extra/tui { Event, Style }
+import extra/tui { Style }
 import ./app { App, Tab }
 import ./controls
 import ./map { Overlay }
@@ -9,22 +9,19 @@ import ./park_tab
 import ./path_tab
 import ./report
 import ./rig_tab
+import ./searching
 import ./units { brief }
 
 const sidebar_width = 29
 const zoom_factor = 1.5
 
 pub fn handle_keys(edit app: App) {
+  searching.follow(edit app)
+
+  // Each call of this costs a pass of the view for every key, so there's only one.
   ui.intercept_keys(event => {
     app.notice.clear()
-    if app.search is none { return false }
-
-    // These keys give up a search, and go on to do what they always do. The rest are ignored.
-    if is_escape(event) or event is :key(:char('q'), :plain) | :key(:char('c'), :ctrl) {
-      app.search = none
-    }
-
-    app.search is not none
+    searching.intercept(edit app, event)
   })
 
   shared_keys(edit app)
@@ -49,11 +46,6 @@ pub fn draw(edit app: App) {
   verdict(app)
   help(app)
   park_tab.name_dialog(edit app)
-}
-
-// If [ or O arrives together with an Esc, the two are read as Alt and that key.
-fn is_escape(event: Event) -> Bool {
-  event is :key(:escape, :plain) | :key(:char('[' | 'O'), :alt)
 }
 
 fn shared_keys(edit app: App) {

@@ -8,7 +8,11 @@ import ./review { review }
 import ./rig { Rig }
 import ./sample
 import ./search
+import ./searcher { Searcher }
 import ./units { Tenths }
+
+// There's no other thread here, so a search runs until a test hands in its ending.
+with Searcher = searcher.Job()
 
 const up = "\x1b[A"
 const down = "\x1b[B"
@@ -486,12 +490,14 @@ test "the Report tab follows a change, an undo and a redo" {
 }
 
 // Does what the other thread does in the program.
-fn search_to_the_end(edit app: App) { app.follow_search(app.search.map(begun => begun.finished())) }
+fn search_to_the_end() {
+  if Searcher.unfinished() is some(begun) { Searcher.hand_in(:finished(begun.finished())) }
+}
 
 // Lets a search run to its end, and returns the text on the screen.
 fn finish_search(edit app: App) -> Text {
   expect watch(edit app, 10).contains("Searching") == (app.search is not none)
-  search_to_the_end(edit app)
+  search_to_the_end()
   screen = watch(edit app, 10)
   expect not screen.contains("Searching")
   screen
@@ -586,7 +592,7 @@ test "an Esc that's read just after the last step of a search still gives it up"
   set_time_limit(120s)
   var app = App(plain_park())
   _ = press(edit app, "3a")
-  search_to_the_end(edit app)
+  search_to_the_end()
   expect watch(edit app, 1).contains("Searching")
   _ = press(edit app, "\x1b")
   expect app.search is none and app.plan() == plain_park()
@@ -595,7 +601,7 @@ test "an Esc that's read just after the last step of a search still gives it up"
 test "a search that panics says so, and changes nothing" {
   var app = App(plain_park())
   _ = press(edit app, "3a")
-  app.follow_search(none)
+  Searcher.hand_in(:panicked(Searcher.unfinished() else panic("a search has begun")))
   expect watch(edit app, 5).contains("The search broke down") and app.plan() == plain_park()
 }
 
