@@ -76,6 +76,21 @@ pub spec fn keeps_away(leg: Leg, shape: Shape, gap: Int) -> Bool {
   every tick in 0..=last_tick(leg) { gap_at(leg, shape, tick) >= gap }
 }
 
+// At no tick of the path is a part of the rig nearer to the shape than this. It rests on the
+// premise that the gap is gradual.
+pub spec fn is_clear_by(legs: [Leg], shape: Shape, gap: Int) -> Bool {
+  every leg in legs {
+    if is_gradual(leg, shape) { keeps_away(leg, shape, gap) }
+  }
+}
+
+pub spec fn is_clear(legs: [Leg], shape: Shape) -> Bool { is_clear_by(legs, shape, 1) }
+
+// At some tick of the path, a part of the rig is under a tenth of a foot from the shape.
+pub spec fn is_touched(legs: [Leg], shape: Shape) -> Bool {
+  any leg in legs { not keeps_away(leg, shape, 1) }
+}
+
 pub data Approach { move: Size, tick: Size, gap: Gap }
 
 // Returns the first place where the rig is nearest to the shape, or none if it's never nearer than
@@ -90,9 +105,7 @@ pub fn nearest_approach(legs: [Leg], shape: Shape, limit: Gap) -> Approach? {
   }
 
   // Nothing nearer was skipped.
-  claim every leg in legs {
-    if is_gradual(leg, shape) { keeps_away(leg, shape, result?.gap else limit) }
-  }
+  claim is_clear_by(legs, shape, result?.gap else limit)
 
   // No earlier move comes as near.
   claim if result is some(found) {

@@ -1,7 +1,7 @@
 // Puts a reviewed plan into words.
 import ./clearance {
-  Approach, Gap, gap_at, in_feet, is_gradual, is_rounded_down, keeps_away, last_tick,
-  nearest_approach, nearest_part, rolled_at, round_down,
+  Approach, Gap, gap_at, in_feet, is_clear_by, is_rounded_down, last_tick, nearest_approach,
+  nearest_part, rolled_at, round_down,
 }
 import ./geometry { Shape, Vector, to_compass }
 import ./meeting { meeting_angle }
@@ -236,13 +236,6 @@ fn close_call_with(
   (near.gap, "{obstacle.name}, missed {encounter(checked, obstacle.shape(), near)}")
 }
 
-// At no tick of the path is the rig nearer to the shape than this, given that the gap is gradual.
-spec fn is_missed_by(legs: [Leg], shape: Shape, gap: Int) -> Bool {
-  every leg in legs {
-    if is_gradual(leg, shape) { keeps_away(leg, shape, gap) }
-  }
-}
-
 // The piece that the rig comes nearest to, and where, if that's a close call.
 fn nearest_miss(legs: [Leg], pieces: [Shape]) -> (Shape, Approach)? {
   // The miss is real and under 3 ft. No piece is missed by less, or by under 3 ft if there's none.
@@ -254,7 +247,7 @@ fn nearest_miss(legs: [Leg], pieces: [Shape]) -> (Shape, Approach)? {
       and near.gap < 30
   }
 
-  claim every piece in pieces { is_missed_by(legs, piece, result?.1.gap else 30) }
+  claim every piece in pieces { is_clear_by(legs, piece, result?.1.gap else 30) }
 
   var nearest: (Shape, Approach)? = none
   for piece in pieces {

@@ -1,6 +1,7 @@
 // Decides whether a plan passes, and what has to come down.
 import ./clearance {
-  Approach, Gap, gap_at, is_gradual, keeps_away, last_tick, nearest_approach, round_down,
+  Approach, Gap, gap_at, is_gradual, is_touched, keeps_away, last_tick, nearest_approach,
+  round_down,
 }
 import ./geometry { Shape }
 import ./meeting { closes_steadily, meets_by, stays_clear }
@@ -55,11 +56,6 @@ pub fn Review.has_fault_in(self, move: Size) -> Bool {
     or @hits.any(index => @approaches[index]?.move == move)
 }
 
-// At some tick of the path, a part of the rig is less than a tenth of a foot from the obstacle.
-spec fn touches(legs: [Leg], obstacle: Obstacle) -> Bool {
-  any leg in legs { not keeps_away(leg, obstacle.shape(), 1) }
-}
-
 spec fn moves_gradually(legs: [Leg], obstacles: [Obstacle]) -> Bool {
   every obstacle in obstacles {
     every leg in legs { is_gradual(leg, obstacle.shape()) }
@@ -86,7 +82,9 @@ spec fn can_be_driven(plan: Plan, legs: [Leg]) -> Bool {
 }
 
 spec fn touches_nothing_fixed(legs: [Leg], obstacles: [Obstacle]) -> Bool {
-  every obstacle in obstacles { obstacle.is_removable or not touches(legs, obstacle) }
+  every obstacle in obstacles {
+    obstacle.is_removable or not is_touched(legs, obstacle.shape())
+  }
 }
 
 spec fn has_no_repeats(list: [Size]) -> Bool {
@@ -102,7 +100,9 @@ pub fn review(plan: Plan) -> Review {
   // A plan that passes touches nothing but what it lists to take down, and none of that is fixed.
   claim if result.passes() and moves_gradually(result.legs, obstacles) {
     every index, obstacle in obstacles {
-      if touches(result.legs, obstacle) { obstacle.is_removable and result.take_down.has(index) }
+      if is_touched(result.legs, obstacle.shape()) {
+        obstacle.is_removable and result.take_down.has(index)
+      }
     }
   }
 
@@ -110,13 +110,15 @@ pub fn review(plan: Plan) -> Review {
   claim every index in result.take_down {
     index < obstacles.size
       and obstacles[index].is_removable
-      and touches(result.legs, obstacles[index])
+      and is_touched(result.legs, obstacles[index].shape())
   }
 
   claim has_no_repeats(result.take_down)
   claim if moves_gradually(result.legs, obstacles) {
     every index, obstacle in obstacles {
-      if obstacle.is_removable and touches(result.legs, obstacle) { result.take_down.has(index) }
+      if obstacle.is_removable and is_touched(result.legs, obstacle.shape()) {
+        result.take_down.has(index)
+      }
     }
   }
 
@@ -158,7 +160,7 @@ pub fn review(plan: Plan) -> Review {
       and lot.overreach(home) <= 1e-6 {
     result.passes()
   } by {
-    prove if result.hits.size > 0 { touches(result.legs, obstacles[result.hits[0]]) }
+    prove if result.hits.size > 0 { is_touched(result.legs, obstacles[result.hits[0]].shape()) }
     prove if result.jackknifes.size > 0 {
       not ends_are_within(result.legs[result.jackknifes[0]], plan.rig.hitch_limit)
     }
@@ -173,7 +175,7 @@ pub fn review(plan: Plan) -> Review {
   claim every index in result.hits {
     index < obstacles.size
       and not obstacles[index].is_removable
-      and touches(result.legs, obstacles[index])
+      and is_touched(result.legs, obstacles[index].shape())
   }
 
   claim every index in result.jackknifes {
@@ -226,12 +228,12 @@ fn legs_past(legs: [Leg], limit: Tenths) -> List<Size> {
 fn approaches_to(legs: [Leg], obstacles: [Obstacle]) -> List<Approach?> {
   claim result.size == obstacles.size
   claim every index, obstacle in obstacles {
-    if is_touch(result[index]) { touches(legs, obstacle) }
+    if is_touch(result[index]) { is_touched(legs, obstacle.shape()) }
   }
 
   claim if moves_gradually(legs, obstacles) {
     every index, obstacle in obstacles {
-      if touches(legs, obstacle) { is_touch(result[index]) }
+      if is_touched(legs, obstacle.shape()) { is_touch(result[index]) }
     }
   }
 

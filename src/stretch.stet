@@ -3,7 +3,7 @@
 // A piece of a fence is a shape like any other, so it's checked just as the whole fence is. Halving
 // finds the longest piece at each end that the rig never touches, and a walk between those finds
 // the others that are long enough to stand.
-import ./clearance { is_gradual, keeps_away, nearest_approach }
+import ./clearance { is_clear, is_touched, nearest_approach }
 import ./geometry { Shape }
 import ./park { Obstacle, Strip }
 import ./route { Leg }
@@ -13,18 +13,6 @@ const shortest_clearing = 12
 
 // In whole feet along a fence, from the end that it was drawn from.
 pub data Stretch { first: Int, last: Int }
-
-// At no tick of the path is a part of the rig under a tenth of a foot from the shape. Like the
-// verdict, it rests on the premise that the gap is gradual.
-spec fn is_clear(legs: [Leg], shape: Shape) -> Bool {
-  every leg in legs {
-    if is_gradual(leg, shape) { keeps_away(leg, shape, 1) }
-  }
-}
-
-spec fn is_touched(legs: [Leg], shape: Shape) -> Bool {
-  any leg in legs { not keeps_away(leg, shape, 1) }
-}
 
 // At least 10 ft stand between these marks. The rig never touches them, or the foot on each side.
 // One more foot couldn't stand, unless just 2 ft come down between there and the `last` mark.
@@ -141,10 +129,10 @@ fn next_clearing(legs: [Leg], fence: Shape, from: Int, to: Int) -> Int? {
   var mark = from
   while mark + shortest_clearing <= to {
     end = mark + shortest_clearing
-    if touches(legs, piece(fence, end - 1, end)) {
+    if finds_touch(legs, piece(fence, end - 1, end)) {
       // That foot is in each of the next pieces too, which makes a long stretch quick to pass.
       mark = end
-    } else if touches(legs, piece(fence, mark, end)) {
+    } else if finds_touch(legs, piece(fence, mark, end)) {
       mark += 1
     } else {
       return mark
@@ -173,13 +161,13 @@ fn last_clear_mark(legs: [Leg], fence: Shape, base: Int, from: Int, toward: Int)
     invariant touched == toward or is_touched(legs, piece(fence, base, touched))
 
     middle = (clear + touched) / 2
-    if touches(legs, piece(fence, base, middle)) { touched = middle } else { clear = middle }
+    if finds_touch(legs, piece(fence, base, middle)) { touched = middle } else { clear = middle }
   }
 
   clear
 }
 
-fn touches(legs: [Leg], shape: Shape) -> Bool {
+fn finds_touch(legs: [Leg], shape: Shape) -> Bool {
   claim if result { is_touched(legs, shape) } else { is_clear(legs, shape) }
 
   nearest_approach(legs, shape, 1) is not none
