@@ -65,3 +65,8 @@ pub fn meeting_angle(rig: Rig) -> Tenths? {
 
   clear
 }
+
+// How far the hitch can bend, which is the lesser of its limit and the meeting angle.
+pub fn bend_limit(rig: Rig) -> Tenths {
+  min(rig.hitch_limit, meeting_angle(rig) else rig.hitch_limit)
+}

@@ -3,7 +3,7 @@ import extra/term_ui as ui
 import extra/tui { Style }
 import ./app { App }
 import ./controls
-import ./meeting { meeting_angle, meets_by }
+import ./meeting { bend_limit, meets_by }
 import ./report
 import ./rig { Rig }
 import ./searching
@@ -59,12 +59,10 @@ pub fn show(app: App) {
   show_hitch(app.plan().rig, pose.hitch_degrees())
 }
 
-// The meeting angle takes the limit's place if it's less. It's rounded down, so it can't decide the
-// color.
+// The limit shown may be the meeting angle, which is rounded down and so can't decide the color.
 fn show_hitch(rig: Rig, bend: F64) {
-  limit = min(rig.hitch_limit, meeting_angle(rig) else rig.hitch_limit)
   is_too_far = bend > F64(rig.hitch_limit) or meets_by(rig, bend)
-  ui.label("Hitch {report.degrees_up(bend)}° of {brief(limit)}°", style: Style {
+  ui.label("Hitch {report.degrees_up(bend)}° of {brief(bend_limit(rig))}°", style: Style {
     color: if is_too_far { :red } else { :usual },
   })
 }

@@ -40,11 +40,12 @@ pub fn Review.passes(self) -> Bool {
       and @meeting is none
       and @hits.size + @jackknifes.size + @oversteered.size == 0)
 
-  @hits.is_empty()
-    and @jackknifes.is_empty()
-    and @meeting is none
-    and @oversteered.is_empty()
-    and @is_on_lot()
+  not @has_fault() and @is_on_lot()
+}
+
+// Whether anything goes wrong on the way, wherever the home ends.
+pub fn Review.has_fault(self) -> Bool {
+  not (@hits.is_empty() and @jackknifes.is_empty() and @meeting is none and @oversteered.is_empty())
 }
 
 // Whether this leg has a fault, or is where the truck first meets the home or something fixed is

@@ -1,7 +1,7 @@
 // The park as a search sees it, from where the kept moves leave the rig. Its measurements only
 // guide the search, and way.stet has the last word.
 import ./geometry { Shape, Vector }
-import ./meeting { meeting_angle }
+import ./meeting { bend_limit }
 import ./park { Park }
 import ./plan { Plan }
 import ./review { Review }
@@ -46,7 +46,7 @@ pub fn Site.new(kept: Plan, checked: Review) -> Site {
     lot: kept.park.lot.square_ended(),
     roads: roads(kept.park),
     hazards,
-    bend_limit: F64(min(rig.hitch_limit, meeting_angle(rig) else rig.hitch_limit)).to_radians(),
+    bend_limit: F64(bend_limit(rig)).to_radians(),
     sharpest: rig.curvature(rig.steering_lock),
     reach: max(F64(rig.tail + rig.tongue + rig.home_length), rig.truck_length())
       + F64(max(rig.home_width, rig.truck_width)) / 2.0,

@@ -43,8 +43,7 @@ pub fn refusal(kept: Plan, checked: Review) -> Refusal? {
   }
 
   truck = checked.legs[kept.moves.size].end().axle
-  faults = checked.hits.size + checked.jackknifes.size + checked.oversteered.size
-  if faults > 0 or checked.meeting is not none { return :faulty }
+  if checked.has_fault() { return :faulty }
   if checked.passes() { return :already_on_lot }
   if kept.park.lanes.is_empty() or not roads(kept.park).any(road => is_near(road, truck)) {
     return :off_lanes
