@@ -21,9 +21,9 @@ const tolerance = 0.1
 // A step is planned as if what has this many feet to spare weren't there.
 const plenty = 2.0
 
-// An arc is measured at this spacing, and only its worst place in each stretch is a flaw.
+// An arc is measured at this spacing, and only the worst of each batch of samples is a flaw.
 const spacing = 0.5
-const samples_in_stretch = 24
+const samples_in_batch = 24
 
 // A flaw in an angle is measured this many feet out.
 const lever = 30.0
@@ -240,19 +240,19 @@ fn Fit.flaws(edit self) -> List<Flaw> {
   flaws
 }
 
-// The demand at the worst place of each stretch without plenty of room. Its shortfall grows by at
+// The demand at the worst place of each batch without plenty of room. Its shortfall grows by at
 // most `speed` for each foot, so where there's room, most places can be skipped.
 fn Fit.worst_places(edit self, arc: Arc, speed: F64, demand_at: fn(F64) -> Demand) -> List<Demand> {
   last = (arc.length.abs() / spacing).ceil().to_int_clamped(1, 1_000_000)
   var worst = List<(Int, F64, Demand)>(), sample = 0
   while sample <= last {
     demand = demand_at(min(F64(sample) * spacing / max(arc.length.abs(), 1e-9), 1.0))
-    (stretch, feet) = (sample / samples_in_stretch, @shortfall(@from, arc, demand))
+    (batch, feet) = (sample / samples_in_batch, @shortfall(@from, arc, demand))
     if feet > -plenty {
-      if worst.last()?.0 != stretch {
-        worst.push((stretch, feet, demand))
+      if worst.last()?.0 != batch {
+        worst.push((batch, feet, demand))
       } else if feet > worst[worst.size - 1].1 {
-        worst[worst.size - 1] = (stretch, feet, demand)
+        worst[worst.size - 1] = (batch, feet, demand)
       }
     }
 

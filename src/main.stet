@@ -129,12 +129,12 @@ fn run_on_screen(path: Path, edit state: State) -> ui.Ending {
 
 fn run_view(path: Path, edit state: State) -> ui.Ending {
   options = ui.Options { uses_mouse: false, uses_alt: false, redraw_on: searcher.changed }
-  ui.run(edit state, options, (edit draft, edit provider) => with ui.View = edit provider {
-    view.handle_keys(edit draft.app)
+  ui.run(edit state, options, (edit current, edit provider) => with ui.View = edit provider {
+    view.handle_keys(edit current.app)
 
     // Drawing can be slow, above all on the Report tab, so the save comes first.
-    autosave(path, edit draft)
-    view.draw(edit draft.app)
+    autosave(path, edit current)
+    view.draw(edit current.app)
   })
 }
 

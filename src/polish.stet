@@ -9,47 +9,47 @@ import ./way { Rank, Way, judge, most_moves }
 const effort_to_judge = 5000
 
 // A way, and the fitted sketch that it was rounded from.
-data Draft { sketch: Sketch, way: Way }
+data Candidate { sketch: Sketch, way: Way }
 
 // It tries for each thing that's preferred in turn, and stops early if it can no longer match
 // `rival`. It adds the number of poses that it measured to `effort`.
 pub fn polish(kept: Plan, site: Site, sketch: Sketch, rival: Rank?, edit effort: Int) -> Way? {
   claim if result is some(way) { way.extends(kept) }
 
-  var draft = try attempt(kept, site, sketch, edit effort)
-  for spared in copy draft.sketch.may_touch {
-    if not draft.sketch.may_touch.has(spared) { continue }
-    may_touch = draft.sketch.may_touch.filter(hazard => hazard != spared)
-    _ = draft.improve(
+  var best = try attempt(kept, site, sketch, edit effort)
+  for spared in copy best.sketch.may_touch {
+    if not best.sketch.may_touch.has(spared) { continue }
+    may_touch = best.sketch.may_touch.filter(hazard => hazard != spared)
+    _ = best.improve(
       kept,
       site,
-      Sketch { ..loosened(copy draft.sketch, site), may_touch },
+      Sketch { ..loosened(copy best.sketch, site), may_touch },
       edit effort,
     )
   }
 
-  if rival is some(rank) and rank.take_down < draft.way.rank.take_down { return draft.way }
-  if draft.way.rank.is_cramped {
-    _ = draft.improve(
+  if rival is some(rank) and rank.take_down < best.way.rank.take_down { return best.way }
+  if best.way.rank.is_cramped {
+    _ = best.improve(
       kept,
       site,
-      Sketch { ..loosened(draft.sketch, site), is_roomy: true },
+      Sketch { ..loosened(best.sketch, site), is_roomy: true },
       edit effort,
     )
   }
 
-  if rival is some(rank) and rank < Rank { ..draft.way.rank, moves: 0 } { return draft.way }
+  if rival is some(rank) and rank < Rank { ..best.way.rank, moves: 0 } { return best.way }
   var joint = 1
-  while joint < draft.sketch.arcs.size {
-    is_better = draft.improve(kept, site, merged(copy draft.sketch, joint, site), edit effort)
+  while joint < best.sketch.arcs.size {
+    is_better = best.improve(kept, site, merged(copy best.sketch, joint, site), edit effort)
     joint = if is_better { max(joint - 1, 1) } else { joint + 1 }
   }
 
-  draft.way
+  best.way
 }
 
-fn attempt(kept: Plan, site: Site, sketch: Sketch, edit effort: Int) -> Draft? {
-  claim if result is some(draft) { draft.way.extends(kept) }
+fn attempt(kept: Plan, site: Site, sketch: Sketch, edit effort: Int) -> Candidate? {
+  claim if result is some(candidate) { candidate.way.extends(kept) }
 
   (fitted, moves) = try fit(site, sketch, edit effort)
   effort += effort_to_judge
@@ -59,11 +59,14 @@ fn attempt(kept: Plan, site: Site, sketch: Sketch, edit effort: Int) -> Draft? {
   may_touch: List<Size> = way.checked.take_down.filter_map(
     obstacle => site.hazards.find_where(hazard => hazard.obstacle == obstacle)
   )
-  Draft { sketch: Sketch { arcs: fitted.arcs, may_touch, is_roomy: not way.rank.is_cramped }, way }
+  Candidate {
+    sketch: Sketch { arcs: fitted.arcs, may_touch, is_roomy: not way.rank.is_cramped },
+    way,
+  }
 }
 
 // Takes the changed sketch, and returns true, if that gives a better way.
-fn Draft.improve(edit self, kept: Plan, site: Site, changed: Sketch, edit effort: Int) -> Bool {
+fn Candidate.improve(edit self, kept: Plan, site: Site, changed: Sketch, edit effort: Int) -> Bool {
   claim if (old self).way.extends(kept) { @way.extends(kept) }
 
   other = attempt(kept, site, changed, edit effort) else return false
