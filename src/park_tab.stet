@@ -5,8 +5,8 @@ import ./app { App, Target }
 import ./clearance { in_feet }
 import ./controls
 import ./park { Strip, Thing }
-import ./report
 import ./units { brief }
+import ./wording
 
 pub fn help(app: App) -> Str {
   if app.draft is not none {
@@ -49,7 +49,7 @@ pub fn name_dialog(edit app: App) {
 }
 
 pub fn show(app: App) {
-  ui.label("Cursor at {report.place(app.cursor)}")
+  ui.label("Cursor at {wording.place(app.cursor)}")
   ui.separator()
   if app.draft is some(draft) {
     describe(title(app, draft.target), draft.strip)
@@ -82,11 +82,11 @@ fn describe(title: Str, strip: Strip) {
   ui.label(title, style: Style { bold: true })
   line = strip.to.vector() - strip.from.vector()
   if strip.from == strip.to {
-    ui.label("At {report.place(strip.from)}")
+    ui.label("At {wording.place(strip.from)}")
   } else {
-    ui.text("{report.place(strip.from)} to {report.place(strip.to)}")
+    ui.text("{wording.place(strip.from)} to {wording.place(strip.to)}")
     ui.label(
-      "{brief(report.rounded(line.length()))} ft long, at {report.compass(line.y.atan2(line.x))}°"
+      "{brief(wording.rounded(line.length()))} ft long, at {wording.compass(line.y.atan2(line.x))}°"
     )
   }
 

@@ -4,10 +4,10 @@ import extra/tui { Style }
 import ./app { App }
 import ./controls
 import ./meeting { bend_limit, meets_by }
-import ./report
 import ./rig { Rig }
 import ./searching
 import ./units { brief }
+import ./wording
 
 const frame_time = 50ms
 
@@ -53,16 +53,16 @@ pub fn show(app: App) {
 
   pose = app.shown_pose()
   ui.separator()
-  ui.label("Truck at {report.position(pose.axle)}")
-  ui.label("Truck heading {report.compass(pose.heading)}°")
-  ui.label("Home heading  {report.compass(pose.heading - pose.hitch_angle)}°")
+  ui.label("Truck at {wording.position(pose.axle)}")
+  ui.label("Truck heading {wording.compass(pose.heading)}°")
+  ui.label("Home heading  {wording.compass(pose.heading - pose.hitch_angle)}°")
   show_hitch(app.plan().rig, pose.hitch_degrees())
 }
 
 // The limit shown may be the meeting angle, which is rounded down and so can't decide the color.
 fn show_hitch(rig: Rig, bend: F64) {
   is_too_far = bend > F64(rig.hitch_limit) or meets_by(rig, bend)
-  ui.label("Hitch {report.degrees_up(bend)}° of {brief(bend_limit(rig))}°", style: Style {
+  ui.label("Hitch {wording.degrees_up(bend)}° of {brief(bend_limit(rig))}°", style: Style {
     color: if is_too_far { :red } else { :usual },
   })
 }
@@ -70,5 +70,5 @@ fn show_hitch(rig: Rig, bend: F64) {
 fn summary(app: App, number: Size) -> Text {
   if number == 0 { return "Start" }
   move = app.plan().moves[number - 1]
-  "{number} {move.gear.abbreviation} {brief(move.distance)} ft, {report.wheels(move)}"
+  "{number} {move.gear.abbreviation} {brief(move.distance)} ft, {wording.wheels(move)}"
 }

@@ -3,7 +3,7 @@ import ./clearance {
   Approach, Gap, gap_at, in_feet, is_clear_by, is_rounded_down, last_tick, nearest_approach,
   nearest_part, rolled_at, round_down,
 }
-import ./geometry { Shape, Vector, to_compass }
+import ./geometry { Shape }
 import ./meeting { meeting_angle }
 import ./park { Obstacle }
 import ./path { Move }
@@ -11,7 +11,8 @@ import ./plan { Plan }
 import ./review { Review, close_call, parked_home, review }
 import ./route { Leg, Pose }
 import ./stretch { Stretch, left_standing, stretches_of }
-import ./units { Point, Tenths, brief }
+import ./units { Tenths, brief }
+import ./wording { compass, degrees_up, place, position, wheels }
 
 // Whatever is within 30 ft of the parked home is a neighbor.
 const neighborhood: Gap = 300
@@ -129,11 +130,6 @@ fn instruction(plan: Plan, move: Move) -> Text {
   if move.steering == 0 { return "{roll}, wheels straight" }
   radius = 1.0 / plan.rig.curvature(move.steering).abs()
   "{roll}, wheels {wheels(move)} (radius {radius.to_fixed(1)} ft)"
-}
-
-pub fn wheels(move: Move) -> Text {
-  if move.steering == 0 { return "straight" }
-  "{brief(move.steering.abs())}° {if move.steering > 0 { "left" } else { "right" }}"
 }
 
 fn stop(pose: Pose) -> Text {
@@ -325,17 +321,4 @@ fn encounter(checked: Review, shape: Shape, approach: Approach) -> Text {
   part = nearest_part(leg.footprint(rolled), shape)
   if approach.move == 0 { return "by {part.label}, at the start" }
   "by {part.label}, {rolled.to_fixed(1)} ft into move {approach.move}"
-}
-
-pub fn place(point: Point) -> Text { "({brief(point.x)}, {brief(point.y)})" }
-
-pub fn position(at: Vector) -> Text { "({brief(rounded(at.x))}, {brief(rounded(at.y))})" }
-
-pub fn compass(angle: F64) -> Text { brief(rounded(to_compass(angle)) % 360) }
-
-// Rounds up, so that an angle that's past a limit never reads as the limit itself.
-pub fn degrees_up(degrees: F64) -> Text { brief(rounded((degrees * 10.0).ceil() / 10.0)) }
-
-pub fn rounded(value: F64) -> Tenths {
-  Tenths.from_float(value, :half_even) else panic("it's on the map")
 }

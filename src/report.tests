@@ -5,6 +5,7 @@ import ./plain
 import ./printout { close_call_line, close_call_lines, gate_line, lines_under, report_of }
 import ./rig { Rig, Setting }
 import ./sample
+import ./units { Point }
 
 test "the sample's report has the maneuver, the fences and the gaps" {
   expect report_of(sample.plan()) == """
@@ -231,5 +232,3 @@ test "each printed final gap is the plain model's, rounded down" (
     for feet in printed { expect gap - 0.1 - error < feet <= gap + error }
   }
 }
-
-expect compass(geometry.from_compass(359.99)) == "0"
