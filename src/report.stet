@@ -10,7 +10,7 @@ import ./path { Move }
 import ./plan { Plan }
 import ./review { Review, close_call, parked_home, review }
 import ./route { Leg, Pose }
-import ./stretch { Stretch, left_standing, stretches_of }
+import ./stretch { Removal, Stretches, left_standing, removal_of }
 import ./units { Tenths, brief }
 import ./wording { compass, degrees_up, place, position, wheels }
 
@@ -25,8 +25,8 @@ pub fn text(plan: Plan, checked: Review) -> Text {
 
   // Whether it passes or fails, each line of these lists is printed once, under its own title.
   claim result.bytes.ends_with(
-    listing("Take down", take_down(plan, checked, cuts_in(plan, checked)))
-      + listing("Close calls on the way", close_calls(plan, checked, cuts_in(plan, checked)))
+    listing("Take down", take_down(plan, checked, removals_in(plan, checked)))
+      + listing("Close calls on the way", close_calls(plan, checked, removals_in(plan, checked)))
       + listing("Final gaps to neighbors", final_gaps(plan, checked))
   )
 
@@ -43,9 +43,9 @@ pub fn text(plan: Plan, checked: Review) -> Text {
   )
   if not checked.passes() { report.add(section("Problems", problems(plan, checked))) }
   report.add(section("Maneuver", maneuver(plan, checked)))
-  cuts = cuts_in(plan, checked)
-  report.add(section("Take down", take_down(plan, checked, cuts)))
-  report.add(section("Close calls on the way", close_calls(plan, checked, cuts)))
+  removals = removals_in(plan, checked)
+  report.add(section("Take down", take_down(plan, checked, removals)))
+  report.add(section("Close calls on the way", close_calls(plan, checked, removals)))
   report.add(section("Final gaps to neighbors", final_gaps(plan, checked)))
   report
 }
@@ -136,49 +136,54 @@ fn stop(pose: Pose) -> Text {
   "{position(pose.axle)}, heading {compass(pose.heading)}°, hitch {degrees_up(pose.hitch_degrees())}°"
 }
 
-// For each obstacle, the stretches that come down, if it's a fence that's partly left standing.
-fn cuts_in(plan: Plan, checked: Review) -> List<List<Stretch>> {
+// How much of each obstacle comes down, or none for one that stays as it is.
+fn removals_in(plan: Plan, checked: Review) -> List<Removal?> {
   spec obstacles = plan.park.obstacles
   claim result.size == obstacles.size
   claim every index, obstacle in obstacles {
-    result[index]
-      == if checked.take_down.has(index) { stretches_of(obstacle, checked.legs) } else { [] }
+    if checked.take_down.has(index) {
+      result[index] == removal_of(obstacle, checked.legs)
+    } else {
+      result[index] is none
+    }
   }
 
   List.filled_by(plan.park.obstacles.size, index => {
-    if not checked.take_down.has(index) { return [] }
-    stretches_of(plan.park.obstacles[index], checked.legs)
+    if not checked.take_down.has(index) { return none }
+    some(removal_of(plan.park.obstacles[index], checked.legs))
   })
 }
 
 // A line for each thing to take down. It says where, since two may have the same name.
-fn take_down(plan: Plan, checked: Review, cuts: [List<Stretch>]) -> List<Text> {
+fn take_down(plan: Plan, checked: Review, removals: [Removal?]) -> List<Text> {
   claim result.size == checked.take_down.size
   claim every at, index in checked.take_down {
     checked.approaches[index] is some(touch)
-      and result[at] == take_down_line(plan.park.obstacles[index], cuts[index], touch.move)
+      and removals[index] is some(removal)
+      and result[at] == take_down_line(plan.park.obstacles[index], removal, touch.move)
   }
 
   checked.take_down.map(index => {
     touch = checked.approaches[index] else panic("a touch is an approach")
-    take_down_line(plan.park.obstacles[index], cuts[index], touch.move)
+    removal = removals[index] else panic("what comes down has been measured")
+    take_down_line(plan.park.obstacles[index], removal, touch.move)
   })
 }
 
-fn take_down_line(obstacle: Obstacle, stretches: [Stretch], move: Size) -> Text {
+fn take_down_line(obstacle: Obstacle, removal: Removal, move: Size) -> Text {
   claim result.starts_with("{obstacle.name}, ")
   claim result.ends_with(if move == 0 { ", before the start" } else { ", before move {move}" })
 
   // It gives the stretches if there are any, from the end that they're measured from.
   spec drawn = obstacle.strip
-  claim if not stretches.is_empty() {
+  claim if removal is :only(stretches) {
     result.starts_with(
       "{obstacle.name}, {marks(stretches)} ft from {place(drawn.from)} toward {place(drawn.to)}, "
     )
   }
 
   (from, to) = (obstacle.strip.from, obstacle.strip.to)
-  location = if not stretches.is_empty() {
+  location = if removal is :only(stretches) {
     "{marks(stretches)} ft from {place(from)} toward {place(to)}"
   } else if from == to {
     "at {place(from)}"
@@ -190,22 +195,22 @@ fn take_down_line(obstacle: Obstacle, stretches: [Stretch], move: Size) -> Text 
 }
 
 // Such as "19 to 40 and 131 to 158".
-fn marks(stretches: [Stretch]) -> Text {
+fn marks(stretches: Stretches) -> Text {
   stretches.map(part => "{part.first} to {part.last}").join(" and ")
 }
 
 // A line for each obstacle that's nearly hit, or that has a part left standing which is.
-fn close_calls(plan: Plan, checked: Review, cuts: [List<Stretch>]) -> List<Text> {
+fn close_calls(plan: Plan, checked: Review, removals: [Removal?]) -> List<Text> {
   // None is left out.
   claim every index, obstacle in plan.park.obstacles {
-    if close_call_with(obstacle, checked, index, cuts[index]) is some((gap, what)) {
+    if close_call_with(obstacle, checked, index, removals[index]) is some((gap, what)) {
       result.has(gap_line(gap, what))
     }
   }
 
   calls = List.filled_by(
     plan.park.obstacles.size,
-    index => close_call_with(plan.park.obstacles[index], checked, index, cuts[index]),
+    index => close_call_with(plan.park.obstacles[index], checked, index, removals[index]),
   )
   calls.filter_map(call => call).sorted_by(call => call.0).map(((gap, what)) => gap_line(gap, what))
 }
@@ -215,15 +220,17 @@ fn close_call_with(
   obstacle: Obstacle,
   checked: Review,
   index: Size,
-  cut: [Stretch],
+  removal: Removal?,
 ) -> (Gap, Text)? {
-  claim if nearest_miss(checked.legs, left_standing(obstacle, cut)) is some((_, near)) {
+  claim if removal is some(:only(stretches))
+      and nearest_miss(checked.legs, left_standing(obstacle, stretches)) is some((_, near)) {
     result is some((gap, what))
       and gap == near.gap
       and what.starts_with("{obstacle.name} (left standing), ")
   }
 
-  if nearest_miss(checked.legs, left_standing(obstacle, cut)) is some((piece, near)) {
+  if removal is some(:only(stretches))
+      and nearest_miss(checked.legs, left_standing(obstacle, stretches)) is some((piece, near)) {
     return (near.gap, "{obstacle.name} (left standing), missed {encounter(checked, piece, near)}")
   }
 

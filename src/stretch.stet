@@ -8,11 +8,29 @@ import ./geometry { Shape }
 import ./park { Obstacle, Strip }
 import ./route { Leg }
 
-// A part between two stretches only stands if it's 10 ft long, with a foot to spare at each end.
-const shortest_clearing = 12
+// A stretch goes this many feet past what's in the way, at each end.
+const spare = 1
+
+// A part between two stretches only stands if it's this many feet long. So the rig has to keep off
+// a *clearing*, which is that part and the feet to spare beside it.
+const shortest_standing = 10
+const shortest_clearing = shortest_standing + 2 * spare
 
 // In whole feet along a fence, from the end that it was drawn from.
 pub data Stretch { first: Int, last: Int }
+
+pub type Stretches = List<Stretch> where not it.is_empty()
+
+// How much of a touched obstacle comes down. A fence's stretches are in order along it.
+pub type Removal = whole | only(Stretches)
+
+// What comes down of a fence that's `all` feet long.
+spec fn Removal.stretches(self, all: Int) -> [Stretch] {
+  match self {
+    :whole => [Stretch { first: 0, last: all }]
+    :only(stretches) => stretches
+  }
+}
 
 // At least 10 ft stand between these marks. The rig never touches them, or the foot on each side.
 // One more foot couldn't stand, unless just 2 ft come down between there and the `last` mark.
@@ -37,19 +55,19 @@ spec fn is_needed(legs: [Leg], fence: Shape, part: Stretch, last: Int) -> Bool {
   }
 }
 
-// The parts of a touched obstacle that have to come down, in order. There are none if it all does.
-pub fn stretches_of(obstacle: Obstacle, legs: [Leg]) -> List<Stretch> {
+pub fn removal_of(obstacle: Obstacle, legs: [Leg]) -> Removal {
   spec shape = obstacle.shape()
   spec all = length_rounded_up(obstacle.strip)
 
   // Only a fence has stretches. Each is a part of it and never the whole.
-  claim every part in result {
+  spec stretches = result.stretches(all)
+  claim result is :whole or every part in stretches {
     obstacle.kind is :fence and 0 <= part.first < part.last <= all and part.last - part.first < all
   }
 
   // The rig never touches what's left standing at either end, or the foot that's next to it.
-  spec first_down = result.first()?.first else 0
-  spec last_down = result.last()?.last else all
+  spec first_down = stretches[0].first
+  spec last_down = stretches[stretches.size - 1].last
   claim first_down == 0 or is_clear(legs, piece(shape, 0, first_down + 1))
   claim last_down == all or is_clear(legs, piece(shape, all, last_down - 1))
 
@@ -61,60 +79,59 @@ pub fn stretches_of(obstacle: Obstacle, legs: [Leg]) -> List<Stretch> {
   }
 
   // The middle parts are as clear as the ends, and none that could stand comes down.
-  claim every at in 1..result.size {
-    stands_between(legs, shape, result[at - 1].last, result[at].first, last_down)
+  claim every at in 1..stretches.size {
+    stands_between(legs, shape, stretches[at - 1].last, stretches[at].first, last_down)
   }
 
-  claim every part in result { is_needed(legs, shape, part, last_down) }
-  claim if obstacle.kind is :fence and result.is_empty() {
-    is_needed(legs, shape, Stretch { first: 0, last: all }, all)
+  claim if obstacle.kind is :fence {
+    every part in stretches { is_needed(legs, shape, part, last_down) }
   }
 
   (fence, length) = (obstacle.shape(), length_rounded_up(obstacle.strip))
-  if obstacle.kind is not :fence or length < 2 { return [] }
+  if obstacle.kind is not :fence or length < 2 * spare { return :whole }
 
-  // With a foot to spare, the foot at each end can't be left standing unless more is clear.
-  first = last_clear_mark(legs, fence, base: 0, from: 1, toward: length) - 1
-  last = last_clear_mark(legs, fence, base: length, from: length - 1, toward: first) + 1
-  stretches = split_at_clearings(legs, fence, Stretch { first, last })
-  if stretches == [Stretch { first: 0, last: length }] { [] } else { stretches }
+  // An end can only be left standing if more than the foot to spare is clear there.
+  first = last_clear_mark(legs, fence, base: 0, from: spare, toward: length) - spare
+  last = last_clear_mark(legs, fence, base: length, from: length - spare, toward: first) + spare
+  found = split_at_clearings(legs, fence, Stretch { first, last })
+  if found == [Stretch { first: 0, last: length }] { :whole } else { :only(found) }
 }
 
 // What's left of a stretch once every part of it that can stand is taken out.
-fn split_at_clearings(legs: [Leg], fence: Shape, whole: Stretch) -> List<Stretch> {
-  require whole.first < whole.last
+fn split_at_clearings(legs: [Leg], fence: Shape, outer: Stretch) -> Stretches {
+  require outer.first < outer.last
 
-  claim result.first()?.first == whole.first and result.last()?.last == whole.last
-  claim every part in result { whole.first <= part.first < part.last <= whole.last }
+  claim result.first()?.first == outer.first and result.last()?.last == outer.last
+  claim every part in result { outer.first <= part.first < part.last <= outer.last }
   claim result.size == 1
-    or every part in result { part.last - part.first < whole.last - whole.first }
+    or every part in result { part.last - part.first < outer.last - outer.first }
   claim every at in 1..result.size {
-    stands_between(legs, fence, result[at - 1].last, result[at].first, whole.last)
+    stands_between(legs, fence, result[at - 1].last, result[at].first, outer.last)
   }
 
-  claim every part in result { is_needed(legs, fence, part, whole.last) }
+  claim every part in result { is_needed(legs, fence, part, outer.last) }
 
-  var stretches = List<Stretch>(), first = whole.first
-  while next_clearing(legs, fence, first + 1, whole.last - 1) is some(base) {
+  var stretches = List<Stretch>(), first = outer.first
+  while next_clearing(legs, fence, first + spare, outer.last - spare) is some(base) {
     // The claims hold of the stretches so far, and the next one begins at `first`.
-    invariant whole.first <= first < whole.last
-    invariant every part in stretches { whole.first <= part.first < part.last < first }
+    invariant outer.first <= first < outer.last
+    invariant every part in stretches { outer.first <= part.first < part.last < first }
     invariant every at in 1..stretches.size {
-      stands_between(legs, fence, stretches[at - 1].last, stretches[at].first, whole.last)
+      stands_between(legs, fence, stretches[at - 1].last, stretches[at].first, outer.last)
     }
 
     invariant if stretches.last() is some(part) {
-      stands_between(legs, fence, part.last, first, whole.last)
+      stands_between(legs, fence, part.last, first, outer.last)
     }
 
-    invariant every part in stretches { is_needed(legs, fence, part, whole.last) }
+    invariant every part in stretches { is_needed(legs, fence, part, outer.last) }
 
-    stretches.push(Stretch { first, last: base + 1 })
+    stretches.push(Stretch { first, last: base + spare })
     first =
-      last_clear_mark(legs, fence, base, from: base + shortest_clearing, toward: whole.last) - 1
+      last_clear_mark(legs, fence, base, from: base + shortest_clearing, toward: outer.last) - spare
   }
 
-  stretches.push(Stretch { first, last: whole.last })
+  stretches.push(Stretch { first, last: outer.last })
   stretches
 }
 
@@ -179,21 +196,20 @@ spec fn has_piece(pieces: [Shape], fence: Shape, from: Int, to: Int) -> Bool {
 }
 
 // The pieces of a fence that stand once these stretches are down.
-pub fn left_standing(obstacle: Obstacle, down: [Stretch]) -> List<Shape> {
+pub fn left_standing(obstacle: Obstacle, stretches: Stretches) -> List<Shape> {
   // None is left out, at an end or in the middle.
   spec shape = obstacle.shape()
   spec all = length_rounded_up(obstacle.strip)
-  claim every at, stretch in down {
-    has_piece(result, shape, if at == 0 { 0 } else { down[at - 1].last }, stretch.first)
+  claim every at, stretch in stretches {
+    has_piece(result, shape, if at == 0 { 0 } else { stretches[at - 1].last }, stretch.first)
   }
 
-  claim if down.last() is some(stretch) { has_piece(result, shape, stretch.last, all) }
+  claim if stretches.last() is some(stretch) { has_piece(result, shape, stretch.last, all) }
 
-  if down.is_empty() { return [] }
   (fence, length) = (obstacle.shape(), length_rounded_up(obstacle.strip))
   var pieces = List<Shape>(), from = 0
-  for done, stretch in down {
-    invariant from == if done == 0 { 0 } else { down[done - 1].last }
+  for done, stretch in stretches {
+    invariant from == if done == 0 { 0 } else { stretches[done - 1].last }
 
     if from < stretch.first { pieces.push(piece(fence, from, stretch.first)) }
     from = stretch.last
