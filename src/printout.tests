@@ -34,7 +34,7 @@ pub fn close_call_lines(plan: Plan) -> List<Text> {
 }
 
 // The one line under "Close calls on the way".
-pub fn close_call_line(plan: Plan) -> Text {
+pub fn only_close_call(plan: Plan) -> Text {
   lines = close_call_lines(plan)
   expect lines.size == 1
   lines[0]

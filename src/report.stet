@@ -1,21 +1,16 @@
 // Puts a reviewed plan into words.
-import ./clearance {
-  Approach, Gap, gap_at, in_feet, is_clear_by, is_rounded_down, last_tick, nearest_approach,
-  nearest_part, rolled_at, round_down,
-}
+import ./clearance { Approach, Gap, in_feet, nearest_part, rolled_at }
+import ./gaps { CloseCall, close_call_with, neighbors }
 import ./geometry { Shape }
 import ./meeting { meeting_angle }
 import ./park { Obstacle }
 import ./path { Move }
 import ./plan { Plan }
-import ./review { Review, close_call, parked_home, review }
+import ./review { Review, review }
 import ./route { Leg, Pose }
-import ./stretch { Removal, Stretches, left_standing, removal_of }
+import ./stretch { Removal, Stretches, removals_in }
 import ./units { Tenths, brief }
 import ./wording { compass, degrees_up, place, position, wheels }
-
-// Whatever is within 30 ft of the parked home is a neighbor.
-const neighborhood: Gap = 300
 
 // The whole report, with no line break at its end.
 pub fn text(plan: Plan, checked: Review) -> Text {
@@ -136,24 +131,6 @@ fn stop(pose: Pose) -> Text {
   "{position(pose.axle)}, heading {compass(pose.heading)}°, hitch {degrees_up(pose.hitch_degrees())}°"
 }
 
-// How much of each obstacle comes down, or none for one that stays as it is.
-fn removals_in(plan: Plan, checked: Review) -> List<Removal?> {
-  spec obstacles = plan.park.obstacles
-  claim result.size == obstacles.size
-  claim every index, obstacle in obstacles {
-    if checked.take_down.has(index) {
-      result[index] == removal_of(obstacle, checked.legs)
-    } else {
-      result[index] is none
-    }
-  }
-
-  List.filled_by(plan.park.obstacles.size, index => {
-    if not checked.take_down.has(index) { return none }
-    some(removal_of(plan.park.obstacles[index], checked.legs))
-  })
-}
-
 // A line for each thing to take down. It says where, since two may have the same name.
 fn take_down(plan: Plan, checked: Review, removals: [Removal?]) -> List<Text> {
   claim result.size == checked.take_down.size
@@ -203,63 +180,31 @@ fn marks(stretches: Stretches) -> Text {
 fn close_calls(plan: Plan, checked: Review, removals: [Removal?]) -> List<Text> {
   // None is left out.
   claim every index, obstacle in plan.park.obstacles {
-    if close_call_with(obstacle, checked, index, removals[index]) is some((gap, what)) {
-      result.has(gap_line(gap, what))
+    if close_call_with(obstacle, checked.legs, checked.approaches[index], removals[index])
+        is some(call) {
+      result.has(close_call_line(checked, call))
     }
   }
 
-  calls = List.filled_by(
-    plan.park.obstacles.size,
-    index => close_call_with(plan.park.obstacles[index], checked, index, removals[index]),
-  )
-  calls.filter_map(call => call).sorted_by(call => call.0).map(((gap, what)) => gap_line(gap, what))
+  obstacles = plan.park.obstacles
+  calls = List.filled_by(obstacles.size, index => {
+    close_call_with(obstacles[index], checked.legs, checked.approaches[index], removals[index])
+  })
+
+  calls
+    .filter_map(call => call)
+    .sorted_by(call => call.near.gap)
+    .map(call => close_call_line(checked, call))
 }
 
-// The gap and the words of an obstacle's one close call, if it has one.
-fn close_call_with(
-  obstacle: Obstacle,
-  checked: Review,
-  index: Size,
-  removal: Removal?,
-) -> (Gap, Text)? {
-  claim if removal is some(:only(stretches))
-      and nearest_miss(checked.legs, left_standing(obstacle, stretches)) is some((_, near)) {
-    result is some((gap, what))
-      and gap == near.gap
-      and what.starts_with("{obstacle.name} (left standing), ")
+fn close_call_line(checked: Review, call: CloseCall) -> Text {
+  claim if call.is_left_standing {
+    result.starts_with(gap_line(call.near.gap, "{call.name} (left standing), "))
   }
 
-  if removal is some(:only(stretches))
-      and nearest_miss(checked.legs, left_standing(obstacle, stretches)) is some((piece, near)) {
-    return (near.gap, "{obstacle.name} (left standing), missed {encounter(checked, piece, near)}")
-  }
-
-  near = try checked.approaches[index]
-  if near.gap == 0 { return none }
-  (near.gap, "{obstacle.name}, missed {encounter(checked, obstacle.shape(), near)}")
-}
-
-// The piece that the rig comes nearest to, and where, if that's a close call.
-fn nearest_miss(legs: [Leg], pieces: [Shape]) -> (Shape, Approach)? {
-  // The miss is real and under 3 ft. No piece is missed by less, or by under 3 ft if there's none.
-  claim if result is some((piece, near)) {
-    (any each in pieces { identical(each, piece) })
-      and near.move < legs.size
-      and near.tick <= last_tick(legs[near.move])
-      and near.gap == gap_at(legs[near.move], piece, near.tick)
-      and near.gap < 30
-  }
-
-  claim every piece in pieces { is_clear_by(legs, piece, result?.1.gap else 30) }
-
-  var nearest: (Shape, Approach)? = none
-  for piece in pieces {
-    if nearest_approach(legs, piece, nearest?.1.gap else close_call) is some(near) {
-      nearest = (piece, near)
-    }
-  }
-
-  nearest
+  remark = if call.is_left_standing { " (left standing)" } else { "" }
+  how = encounter(checked, call.shape, call.near)
+  gap_line(call.near.gap, "{call.name}{remark}, missed {how}")
 }
 
 fn final_gaps(plan: Plan, checked: Review) -> List<Text> {
@@ -274,45 +219,6 @@ fn final_gaps(plan: Plan, checked: Review) -> List<Text> {
     remark = if checked.take_down.has(neighbor.index) { " (where it stands now)" } else { "" }
     gap_line(neighbor.gap, plan.park.obstacles[neighbor.index].name) + remark
   })
-}
-
-// An obstacle, by its position, and its gap from the parked home.
-data Neighbor { index: Size, gap: Gap }
-
-// The nearest comes first. The nearest home is a neighbor however far away it is.
-fn neighbors(obstacles: [Obstacle], legs: [Leg]) -> List<Neighbor> {
-  spec last = legs[legs.size - 1]
-  spec home = last.footprint(last.distance).home()
-
-  // No gap is larger than it is.
-  claim every neighbor in result {
-    neighbor.index < obstacles.size
-      and is_rounded_down(neighbor.gap, home.gap(obstacles[neighbor.index].shape()))
-  }
-
-  // Nothing within 30 ft is left out.
-  claim every index, obstacle in obstacles {
-    if home.gap(obstacle.shape()) <= 30.0 { result.any(neighbor => neighbor.index == index) }
-  }
-
-  parked = parked_home(legs)
-  all = List.filled_by(obstacles.size, index => Neighbor {
-    index,
-    gap: round_down(parked.gap(obstacles[index].shape())),
-  })
-
-  prove every index, obstacle in obstacles {
-    all[index].index == index and if home.gap(obstacle.shape()) <= 30.0 { all[index].gap <= 300 }
-  }
-
-  homes = all.filter(each => obstacles[each.index].kind is :home)
-  nearest_home = homes.map(each => each.gap).min()
-  all
-    .filter(
-      each => each.gap <= neighborhood
-        or (obstacles[each.index].kind is :home and nearest_home == each.gap)
-    )
-    .sorted_by(each => each.gap)
 }
 
 fn gap_line(gap: Gap, what: Str) -> Text {

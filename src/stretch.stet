@@ -6,6 +6,8 @@
 import ./clearance { is_clear, is_touched, nearest_approach }
 import ./geometry { Shape }
 import ./park { Obstacle, Strip }
+import ./plan { Plan }
+import ./review { Review }
 import ./route { Leg }
 
 // A stretch goes this many feet past what's in the way, at each end.
@@ -53,6 +55,24 @@ spec fn is_needed(legs: [Leg], fence: Shape, part: Stretch, last: Int) -> Bool {
   every mark in part.first + 1..part.last - 1 {
     if mark + 12 < last { is_in_the_way(legs, fence, mark) }
   }
+}
+
+// How much of each obstacle comes down, or none for one that stays as it is.
+pub fn removals_in(plan: Plan, checked: Review) -> List<Removal?> {
+  spec obstacles = plan.park.obstacles
+  claim result.size == obstacles.size
+  claim every index, obstacle in obstacles {
+    if checked.take_down.has(index) {
+      result[index] == removal_of(obstacle, checked.legs)
+    } else {
+      result[index] is none
+    }
+  }
+
+  List.filled_by(plan.park.obstacles.size, index => {
+    if not checked.take_down.has(index) { return none }
+    some(removal_of(plan.park.obstacles[index], checked.legs))
+  })
 }
 
 pub fn removal_of(obstacle: Obstacle, legs: [Leg]) -> Removal {

@@ -4,7 +4,7 @@ import ./parks { back, forward, straight_run, strip, there_and_back }
 import ./path { Move }
 import ./plain
 import ./plan { Plan }
-import ./printout { close_call_line, gate_line, lines_under, printed_stretches, report_of }
+import ./printout { only_close_call, gate_line, lines_under, printed_stretches, report_of }
 import ./rig { Rig }
 import ./sample
 import ./units { Tenths, brief }
@@ -104,14 +104,14 @@ test "the middle of a fence is left standing between two crossings" {
   plan = there_and_back(-30, 150)
   expect gate_line(plan)
     == "Gate, 19 to 40 and 131 to 158 ft from (-50, -30) toward (-50, 150), before move 1"
-  expect close_call_line(plan).starts_with("1.4 ft  Gate (left standing), missed by ")
+  expect only_close_call(plan).starts_with("1.4 ft  Gate (left standing), missed by ")
 }
 
 test "a fence that loses both of its ends doesn't come down whole, and its middle is a close call" {
   plan = there_and_back(-5, 125)
   expect gate_line(plan)
     == "Gate, 0 to 15 and 106 to 130 ft from (-50, -5) toward (-50, 125), before move 1"
-  expect close_call_line(plan).starts_with("1.9 ft  Gate (left standing), missed by ")
+  expect only_close_call(plan).starts_with("1.9 ft  Gate (left standing), missed by ")
 }
 
 test "a fence that's crossed three times has three stretches" {
@@ -127,11 +127,11 @@ test "10 ft of a fence can stand between two stretches, but not 9" {
   var plan = Plan { ..straight_run(-220, 3.8, -60, 3.8), moves: [], rig: Rig { tongue: 14 } }
   expect gate_line(plan, passes: false)
     == "Gate, 25 to 105 and 115 to 139 ft from (-220, 3.8) toward (-60, 3.8), before the start"
-  expect close_call_line(plan) == "0.5 ft  Gate (left standing), missed by the tongue, at the start"
+  expect only_close_call(plan) == "0.5 ft  Gate (left standing), missed by the tongue, at the start"
 
   plan.rig.tongue = 13
   expect gate_line(plan, passes: false).starts_with("Gate, 26 to 139 ft from ")
-  expect close_call_line(plan).starts_with("2.0 ft  Gate (left standing), missed by ")
+  expect only_close_call(plan).starts_with("2.0 ft  Gate (left standing), missed by ")
 }
 
 test "a fence as long as the map has a stretch, whether it's crossed or driven along" {
