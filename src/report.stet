@@ -8,7 +8,7 @@ import ./path { Move }
 import ./plan { Plan }
 import ./review { Review, review }
 import ./route { Leg, Pose }
-import ./stretch { Removal, Stretches, removals_in }
+import ./stretch { Removal, Stretch, Stretches, removals_in }
 import ./units { Tenths, brief }
 import ./wording { compass, degrees_up, place, position, wheels }
 
@@ -151,11 +151,20 @@ fn take_down_line(obstacle: Obstacle, removal: Removal, move: Size) -> Text {
   claim result.starts_with("{obstacle.name}, ")
   claim result.ends_with(if move == 0 { ", before the start" } else { ", before move {move}" })
 
-  // It gives the stretches if there are any, from the end that they're measured from.
+  // It gives each stretch's own two numbers, in order, from the end that they're measured from.
   spec drawn = obstacle.strip
   claim if removal is :only(stretches) {
+    result.bytes.starts_with(
+      "{obstacle.name}, ".bytes
+        + numbers_of(stretches)
+        + " ft from {place(drawn.from)} toward {place(drawn.to)}, ".bytes
+    )
+  }
+
+  // For just one, that reads as follows.
+  claim if removal is :only([part]) {
     result.starts_with(
-      "{obstacle.name}, {marks(stretches)} ft from {place(drawn.from)} toward {place(drawn.to)}, "
+      "{obstacle.name}, {part.first} to {part.last} ft from {place(drawn.from)} toward {place(drawn.to)}, "
     )
   }
 
@@ -172,7 +181,19 @@ fn take_down_line(obstacle: Obstacle, removal: Removal, move: Size) -> Text {
 }
 
 // Such as "19 to 40 and 131 to 158".
+spec fn numbers_of(stretches: [Stretch]) -> [u8] {
+  part = stretches.last() else return []
+  own = "{part.first} to {part.last}".bytes
+  if stretches.size == 1 {
+    own
+  } else {
+    numbers_of(stretches[..stretches.size - 1]) + " and ".bytes + own
+  }
+}
+
 fn marks(stretches: Stretches) -> Text {
+  claim result.bytes == numbers_of(stretches)
+
   stretches.map(part => "{part.first} to {part.last}").join(" and ")
 }
 
