@@ -17,7 +17,7 @@ None.
 ## Other rules
 
 ### The plan and its verdict
-- Distances are in feet and headings are compass headings, each kept to a tenth. A position is feet east and north, and the truck's is that of the middle of its rear axle.
+- Distances and angles are kept to a tenth, and headings are compass headings. The truck's position is that of the middle of its rear axle.
 - A coordinate is within 100,000 ft of the origin, a move is 0.1 ft to a mile long and steers 55° at most, and a thing is 0.1 to 1,000 ft wide. src/rig.stet has the rig's ranges. A key that would pass one is refused with a notice, and a file that does is refused whole.
 - The home starts straight behind the truck, and what the rig stands on there counts as touched. Tracing goes on past a hit or a jackknife, so that everything in the way is listed.
 - Left and right are how the front wheels are turned, in reverse too. A move keeps its steering angle, so changing the wheelbase changes its arc.

@@ -6,11 +6,11 @@ import server/scenarios {
   CommandResult, HostProcess, becomes_true, main_host, read_file, remove_file, run_command,
   start_command, write_file,
 }
+import ./arrows { down, left, right, up }
 import ./parks { fence, first_moves, plain_park, shorter_home }
 import ./rig
 import ./review { review }
 
-const right = "\x1b[C"
 const leave_full_screen = "\x1b[?1049l"
 
 // The keys that lengthen the home by 5 ft.
@@ -190,6 +190,27 @@ test "after a search is given up, the next one begins from the move that's selec
   })
 }
 
+const readme: Str = embed "../README.md"
+
+test "the example in README.md runs as it's shown" with scenarios {
+  set_time_limit(120s)
+  scenarios.run(main, autostart: false, () => {
+    app = start("park.json")
+    press(app, "l{right.repeat(40)}\r", "Cursor at (200, 0)")
+    press(app, "{up.repeat(4)}f{left.repeat(30)}\r", "Cursor at (50, 20)")
+    press(app, "{up}{right.repeat(8)}o{up.repeat(18)}\r", "Cursor at (90, 115)")
+    press(app, "{right.repeat(7)}h{down.repeat(14)}\r", "Cursor at (125, 45)")
+    press(app, "2{left}{left}", "66 ft")
+    press(app, "3a", "Found 3 moves.")
+    app.type_text("q")
+    expect app.wait_for_exit(2s) == 0
+
+    printed = run_command("park.json --report").stdout
+    expect app.terminal_output().replace("\r\n", "\n").ends_with(printed)
+    expect readme.replace("\n    ", "\n").contains("prints this:\n\n{printed}\nRun ")
+  })
+}
+
 test "quitting saves the plan and prints its report" with scenarios {
   scenarios.run(main, autostart: false, () => {
     app = start("park.json --sample")
@@ -309,7 +330,7 @@ test "a change survives a kill a second later, whatever the screen shows by then
 
 // Work takes no time here, so this allows none for a timer, which slow work would hold up.
 test "a change of any kind is saved with no wait, even just after another" with scenarios {
-  keys = each("f", "x", "\x1b[A", "\t[", lengthen, "1t\r", "1\tr", "1\tnoak\r", "u")
+  keys = each("f", "x", up, "\t[", lengthen, "1t\r", "1\tr", "1\tnoak\r", "u")
   scenarios.run(main, autostart: false, () => {
     write_file("park.json", json.encode(sample.plan()))
     app = start("park.json")

@@ -1,5 +1,6 @@
 // A Session runs the view with no terminal.
 import extra/tui
+import ./arrows { down, left, right, shift_right, up }
 import ./park { Obstacle }
 import ./parks { fence, first_moves, forward, open_park, plain_park, shorter_home, strip }
 import ./path { Move }
@@ -13,12 +14,6 @@ import ./units { Tenths }
 
 // There's no other thread here, so a search runs until a test hands in its ending.
 with Searcher = searcher.Job()
-
-const up = "\x1b[A"
-const down = "\x1b[B"
-const right = "\x1b[C"
-const left = "\x1b[D"
-const shift_right = "\x1b[1;2C"
 
 const not_counted = "Not counting what's held"
 
